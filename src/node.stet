@@ -1,0 +1,116 @@
+// The rules that one process follows. A Node knows nothing of time or of the network. Its host
+// hands it an input (`vote`, `notice` or `receive`), calls `act`, and sends the messages that it
+// gets.
+import bitset { BitSet }
+import ./tree { Rank }
+
+// The flags of a vote: the names of the checks that failed.
+pub type Checks = Set<Text>
+
+// What a step came to. Steps count from 1, and every process starts with an empty step 0.
+pub data Decision {
+  step: Size,
+  failed: Checks,
+  casualties: BitSet,  // Includes those of earlier steps.
+}
+
+// Every message carries all that its sender knows, so messages may arrive in any order.
+pub data Message {
+  sender: Rank,
+  recipient: Rank,
+  dead: BitSet,
+  latest: Frozen<Decision>,
+  // In a report to a parent, the whole subtree's flags for the step after `latest`.
+  votes: Checks?,
+}
+
+pub type Node {
+  pub readonly rank: Rank,
+  pub readonly size: Size,
+  pub readonly dead: BitSet = BitSet.new(),
+
+  // One decision is enough. Every survivor voted in its step, and so had finished the one before.
+  pub readonly latest: Frozen<Decision>,
+  informed: Set<Rank> = Set(),  // The neighbors that have `latest`, or have been sent it.
+
+  // The vote on the step after `latest`.
+  pub readonly has_voted: Bool = false,
+  pub readonly failed: Checks = Set(),
+  pub readonly heard: Set<Rank> = Set(),  // The children whose reports are in `failed`.
+  reported_to: Rank? = none,
+}
+
+pub fn Node.new(rank: Rank, size: Size) -> Node {
+  start = Decision { step: 0, failed: Set(), casualties: BitSet.new() }
+  Node { rank, size, latest: Frozen.of(start) }
+}
+
+// Contributes this process's own flags to the step after `latest`.
+pub fn Node.vote(edit self, failed: Checks) {
+  require not @has_voted
+
+  @has_voted = true
+  @failed.add_all(failed)
+}
+
+// Takes in a crash notice.
+pub fn Node.notice(edit self, casualty: Rank) { @dead.add(casualty) }
+
+pub fn Node.receive(edit self, message: Message) {
+  // This process may already have told a new parent that it has no decision. If it took one from
+  // the dead now, a replacement root could make another.
+  if @dead.has(message.sender) { return }
+
+  @dead.add_all(message.dead)
+  if message.latest.step > @latest.step { @finish(message.latest) }
+
+  // A sender that's behind is a neighbor, so `act` sends it the decision that it lacks.
+  if message.latest.step < @latest.step { return }
+
+  @informed.add(message.sender)
+  if message.votes is some(votes) {
+    @heard.add(message.sender)
+    @failed.add_all(votes)
+  }
+}
+
+// Decides or reports if the votes are in, and passes `latest` to each neighbor that may lack it.
+// That one rule announces a decision, answers a late orphan, and shows a replacement root what was
+// decided before it.
+pub fn Node.act(edit self) -> List<Message> {
+  parent = tree.parent(@rank, @dead)
+  children = tree.children(@rank, @size, @dead)
+  has_all_votes = @has_voted and children.all(child => @heard.has(child))
+  var outgoing = List<Message>()
+  if parent is some(above) {
+    if has_all_votes and @reported_to != above {
+      @reported_to = above
+      @informed.add(above)
+      outgoing.push(@message_to(above, @failed))
+    }
+
+    @inform(above, edit outgoing)
+  } else if has_all_votes {
+    @finish(Frozen.of(Decision { step: @latest.step + 1, failed: @failed, casualties: @dead }))
+  }
+
+  for child in children { @inform(child, edit outgoing) }
+  outgoing
+}
+
+fn Node.inform(edit self, neighbor: Rank, edit outgoing: List<Message>) {
+  if @latest.step > 0 and @informed.add(neighbor) { outgoing.push(@message_to(neighbor, none)) }
+}
+
+fn Node.message_to(self, recipient: Rank, take votes: Checks?) -> Message {
+  Message { sender: @rank, recipient, dead: @dead, latest: @latest, votes }
+}
+
+fn Node.finish(edit self, take decision: Frozen<Decision>) {
+  @latest = decision
+  @informed.clear()
+  @has_voted = false
+  @failed.clear()
+  @heard.clear()
+  @reported_to = none
+}

@@ -1,0 +1,93 @@
+fn voter(rank: Rank, size: Size, failed: [Text] = []) -> Node {
+  var node = Node(rank, size)
+  node.vote(Set.of(failed))
+  node
+}
+
+fn Node.recipients(edit self) -> List<Rank> { @act().map(message => message.recipient) }
+
+// Hands `recipient` what this node now sends it. Its other messages are lost.
+fn Node.tell(edit self, edit recipient: Node) {
+  for message in @act() {
+    if message.recipient == recipient.rank { recipient.receive(message) }
+  }
+}
+
+test "a lone process decides as soon as it votes" {
+  var node = voter(0, 1, ["mass"])
+  expect node.act().is_empty()
+  expect node.latest.step == 1 and node.latest.failed.keys() == ["mass"]
+}
+
+test "a process reports once, when it and its children have voted" {
+  var middle = Node(1, 4), leaf = voter(3, 4, ["cfl"])
+  leaf.tell(edit middle)
+  expect middle.act().is_empty()
+
+  middle.vote(Set.of(["mass"]))
+  reports = middle.act()
+  expect reports.map(report => report.recipient) == [0]
+  expect reports[0].votes == Set.of<Text>(["cfl", "mass"])
+  expect middle.act().is_empty()
+}
+
+test "an orphan reports again, to its nearest living ancestor" {
+  var leaf = voter(3, 4)
+  expect leaf.recipients() == [1]
+  leaf.notice(1)
+  expect leaf.recipients() == [0]
+}
+
+test "a parent waits for a dead child's children, and lists the child" {
+  var root = voter(0, 4), leaf = voter(3, 4, ["cfl"])
+  root.notice(1)
+  root.notice(2)
+  expect root.act().is_empty() and root.latest.step == 0
+
+  leaf.notice(1)
+  leaf.tell(edit root)
+  expect root.recipients() == [3]
+  expect root.latest.failed.keys() == ["cfl"] and root.latest.casualties.list() == [1, 2]
+}
+
+// Returns a root that has all the votes, and so decides when it next acts, and its two children.
+fn ready_trio() -> (Node, Node, Node) {
+  var root = voter(0, 3, ["energy"]), left = voter(1, 3), right = voter(2, 3)
+  left.tell(edit root)
+  right.tell(edit root)
+  (root, left, right)
+}
+
+test "a replacement root adopts a decision that reached one survivor" {
+  var (root, left, right) = ready_trio()
+  root.tell(edit right)
+  left.notice(0)
+  expect left.act().is_empty() and left.latest.step == 0
+
+  right.notice(0)
+  right.tell(edit left)
+  expect left.latest.step == 1
+  expect left.latest.failed.keys() == ["energy"] and left.latest.casualties.is_empty()
+}
+
+test "a decision that arrives after its sender's crash notice is ignored" {
+  var (root, left, right) = ready_trio()
+  right.notice(0)
+  right.tell(edit left)
+  root.tell(edit right)
+  expect right.latest.step == 0
+
+  left.tell(edit right)
+  expect right.latest.step == 1
+  expect right.latest.failed.is_empty() and right.latest.casualties.list() == [0]
+}
+
+test "a process that has moved on still answers an orphan who asks" {
+  var (root, left, right) = ready_trio()
+  root.tell(edit left)
+  left.vote(Set())
+  right.notice(0)
+  right.tell(edit left)
+  left.tell(edit right)
+  expect right.latest.step == 1 and right.latest.failed.keys() == ["energy"]
+}
