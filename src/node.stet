@@ -31,13 +31,14 @@ pub type Node {
 
   // One decision is enough. Every survivor voted in its step, and so had finished the one before.
   pub readonly latest: Frozen<Decision>,
-  informed: Set<Rank> = Set(),  // The neighbors that have `latest`, or have been sent it.
+  // The neighbors that have `latest`, or have been sent it.
+  pub readonly informed: Set<Rank> = Set(),
 
   // The vote on the step after `latest`.
   pub readonly has_voted: Bool = false,
   pub readonly failed: Checks = Set(),
   pub readonly heard: Set<Rank> = Set(),  // The children whose reports are in `failed`.
-  reported_to: Rank? = none,
+  pub readonly reported_to: Rank? = none,
 }
 
 pub fn Node.new(rank: Rank, size: Size) -> Node {

@@ -1,0 +1,146 @@
+// Tries every order of events in small jobs, and random orders in larger ones.
+import random
+import ./oracle { Failure, expect_finished, expect_safe }
+
+type Event = vote(Rank) | notify(Rank, Rank) | deliver(MessageId) | crash(Rank)
+
+// A job in which each process fails a check of its own in each step, so that any lost vote shows.
+data World { job: Cluster, steps: Size, max_crashes: Size, failures: List<Failure> }
+
+fn check_name(rank: Rank, step: Size) -> Text { "{rank}.{step}" }
+
+fn World.new(size: Size, steps: Size, max_crashes: Size) -> World {
+  var failures = List<Failure>()
+  for rank in 0..size {
+    for step in 1..=steps {
+      failures.push(Failure { rank, step, check: check_name(rank, step) })
+    }
+  }
+
+  World { job: Cluster(size), steps, max_crashes, failures }
+}
+
+// The events that have to happen sooner or later.
+fn World.due(self) -> List<Event> {
+  var events = List<Event>()
+  for rank in @job.survivors() {
+    process = @job.nodes[rank]
+    if not process.has_voted and process.latest.step < @steps { events.push(:vote(rank)) }
+    for casualty in @job.crashed.iter() {
+      if not process.dead.has(casualty) { events.push(:notify(rank, casualty)) }
+    }
+  }
+
+  for id, message in @job.in_flight {
+    if @job.is_alive(message.sender) and @can_matter(message) { events.push(:deliver(id)) }
+  }
+
+  events
+}
+
+// The messages from the dead, which may arrive at any time or never.
+fn World.stragglers(self) -> List<Event> {
+  @job.in_flight.filter_map((id, message) => {
+    if @job.crashed.has(message.sender) and @can_matter(message) { Event.deliver(id) } else { none }
+  })
+}
+
+fn World.crashes(self) -> List<Event> {
+  if @job.crashed.count() >= @max_crashes { return [] }
+  @job.survivors().map(rank => Event.crash(rank))
+}
+
+fn World.can_matter(self, message: Message) -> Bool { @job.is_alive(message.recipient) }
+
+fn World.apply(edit self, event: Event) {
+  match event {
+    :vote(rank) => {
+      _ = @job.vote(rank, Set.of([check_name(rank, @job.returned[rank].size + 1)]))
+    }
+    :notify(rank, casualty) => _ = @job.notify(rank, casualty)
+    :deliver(id) => _ = @job.deliver(id)
+    :crash(rank) => @job.crash(rank)
+  }
+}
+
+fn checks_key(checks: Checks) -> Text { checks.keys().sorted().join(",") }
+
+fn decision_key(decision: Decision) -> Text {
+  "{decision.step} {checks_key(decision.failed)} {decision.casualties}"
+}
+
+// Two worlds with the same key have the same futures.
+fn World.key(self) -> Text {
+  var parts = List<Text>()
+  for rank in @job.survivors() {
+    process = @job.nodes[rank]
+    returned = @job.returned[rank].map(decision => decision_key(decision))
+    neighbors = (process.informed.keys().sorted(), process.heard.keys().sorted())
+    vote = (process.has_voted, checks_key(process.failed), process.reported_to else -1)
+    parts.push("{rank} {process.dead} {returned} {neighbors} {vote}")
+  }
+
+  for _, message in @job.in_flight {
+    if not @can_matter(message) { continue }
+    votes = message.votes.map(checks => checks_key(checks)) else "-"
+    route = "{message.sender}>{message.recipient}"
+    parts.push("{route} {message.dead} {decision_key(message.latest)} {votes}")
+  }
+
+  parts.sorted().join("|")
+}
+
+// Checks every state that the world can reach.
+fn explore(take start: World) {
+  var seen = Set<Text>(), pending: List<World> = [start]
+  while pending.pop() is some(world) {
+    expect_safe(world.job, world.failures)
+    due = world.due()
+    if due.is_empty() { expect_finished(world.job, world.steps) }
+    for event in due + world.stragglers() + world.crashes() {
+      var next = copy world
+      next.apply(event)
+      if seen.put(next.key()) { pending.push(next) }
+    }
+  }
+}
+
+test "three processes keep every rule for three steps, in every order, whoever dies" {
+  explore(World(size: 3, steps: 3, max_crashes: 3))
+}
+
+test "four processes keep every rule for two steps, in every order, whoever dies" {
+  set_time_limit(120s)
+  explore(World(size: 4, steps: 2, max_crashes: 4))
+}
+
+test "five processes keep every rule for a step, in every order, if up to two die" {
+  set_time_limit(120s)
+  explore(World(size: 5, steps: 1, max_crashes: 2))
+}
+
+type JobSize = Int where 1 <= it <= 20
+
+test "larger jobs keep every rule, in random orders" (size: JobSize, seed: u32) {
+  var rng = random.new(seed)
+  var world = World(size, steps: 3, max_crashes: rng.below(size + 1))
+  loop {
+    due = world.due()
+    if due.is_empty() { break }
+
+    // Low ranks are the roots and the inner nodes, so half of the crashes go to the lowest alive.
+    crashes = world.crashes()
+    choices = if rng.below(8) > 0 or crashes.is_empty() {
+      due + world.stragglers()
+    } else if rng.below(2) == 0 {
+      [crashes[0]]
+    } else {
+      crashes
+    }
+
+    world.apply(choices[rng.below(choices.size)])
+    expect_safe(world.job, world.failures)
+  }
+
+  expect_finished(world.job, world.steps)
+}
