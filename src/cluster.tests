@@ -1,6 +1,7 @@
 // Tries every order of events in small jobs, and random orders in larger ones.
 import random
-import ./oracle { Failure, expect_finished, expect_safe }
+import ./oracle { expect_finished, expect_safe }
+import ./plan { Failure }
 
 type Event = vote(Rank) | notify(Rank, Rank) | deliver(MessageId) | crash(Rank)
 

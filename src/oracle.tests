@@ -1,8 +1,6 @@
 // The rules in NOTES.md, as checks on what processes have returned. It calls none of their code.
 import ./cluster { Cluster }
-
-// One process's check that fails in one step.
-pub data Failure { rank: Size, step: Size, check: Text }
+import ./plan { Failure }
 
 // Rules 1 to 4, which hold at every moment.
 pub fn expect_safe(job: Cluster, failures: [Failure]) {

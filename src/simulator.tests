@@ -1,0 +1,55 @@
+import ./oracle { expect_finished, expect_safe }
+import ./plan { Crash, Failure }
+
+fn run_checked(plan: Plan) -> Simulation {
+  simulation = run(plan)
+  expect_safe(simulation.job, plan.failures)
+  expect_finished(simulation.job, plan.steps)
+  simulation
+}
+
+test "with no crashes, a step takes one message each way on each link" {
+  job = run_checked(Plan { size: 100, steps: 3, work: 50, latency: 20 }).job
+  expect job.sent_count == 3 * 2 * 99
+}
+
+test "the root may die at any tick" {
+  failures: List<Failure> = [Failure { rank: 14, step: 1, check: "cfl" }]
+  for tick in 0..60 {
+    crashes: List<Crash> = [Crash { rank: 0, tick }]
+    plan = Plan { size: 15, steps: 2, latency: 5, notice_delay: 8, failures, crashes }
+    expect run_checked(plan).job.returned[1][0].failed.has("cfl")
+  }
+}
+
+test "a thousand processes finish while each replacement root dies in turn" {
+  crashes = List.filled_by(20, rank => Crash { rank, tick: 60 + 9 * rank })
+  plan = Plan { size: 1000, steps: 2, latency: 10, notice_delay: 10, crashes }
+  expect run_checked(plan).job.returned[999][1].casualties.count() == 20
+}
+
+test "everyone may die" {
+  expect run_checked(Plan { size: 9, steps: 2, random_crashes: 9 }).job.survivors().is_empty()
+}
+
+test "random runs keep every rule" (seed: u32) {
+  var rng = random.new(seed)
+  size = rng.between(1, 100)
+  steps = rng.between(1, 4)
+  failures = List.filled_by(rng.below(8), index => {
+    Failure { rank: rng.below(size), step: rng.between(1, steps), check: "check{index}" }
+  })
+
+  crashes = List.filled_by(rng.below(min(size, 6)), rank => Crash { rank, tick: rng.below(300) })
+  _ = run_checked(Plan {
+    size,
+    steps,
+    seed,
+    work: rng.between(1, 40),
+    latency: rng.between(1, 20),
+    notice_delay: rng.between(1, 100),
+    failures,
+    crashes,
+    random_crashes: rng.below(size - crashes.size + 1),
+  })
+}

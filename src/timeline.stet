@@ -1,0 +1,39 @@
+// Simulated time: events come out by tick, and in the order that they were added within a tick.
+
+pub type Tick = Size
+
+// A crash sends a notice to every process, so there are far more events than ticks. Only the ticks
+// go in the heap.
+pub type Timeline<T> {
+  pub readonly now: Tick = 0,
+  ticks: Heap<Tick> = Heap(),
+  events: Map<Tick, List<T>> = Map(),
+}
+
+pub fn Timeline.new<T>() -> Timeline<T> { Timeline {} }
+
+pub fn Timeline.schedule(edit self, delay: Size, take event: T) {
+  tick = @now + delay
+  if not @events.has(tick) { @ticks.push(tick, (a, b) => a < b) }
+  @events.get_or_insert(tick, []).push(event)
+}
+
+// Moves on to the next tick at which something happens, and returns its events.
+pub fn Timeline.advance(edit self) -> List<T>? {
+  @now = try @ticks.pop((a, b) => a < b)
+  @events.swap_remove(@now) else panic("every tick in the heap has events")
+}
+
+test "events come out by tick, and ties keep their order" {
+  var timeline = Timeline<Int>()
+  timeline.schedule(5, 1)
+  timeline.schedule(2, 2)
+  timeline.schedule(5, 3)
+  expect timeline.advance() == [2] and timeline.now == 2
+
+  timeline.schedule(3, 4)
+  timeline.schedule(0, 5)
+  expect timeline.advance() == [5] and timeline.now == 2
+  expect timeline.advance() == [1, 3, 4] and timeline.now == 5
+  expect timeline.advance() is none
+}
