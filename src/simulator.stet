@@ -3,6 +3,7 @@
 import bitset { BitSet }
 import random
 import ./cluster { Cluster, MessageId }
+import ./depth { DepthMeter }
 import ./node { Checks }
 import ./plan { Plan }
 import ./timeline { Timeline }
@@ -13,6 +14,7 @@ type Event = vote(Rank) | crash(Rank) | notice(rank: Rank, casualty: Rank) | arr
 pub type Simulation {
   pub readonly job: Cluster,
   plan: Plan,
+  meter: DepthMeter,
   rng: random.Rng,
   timeline: Timeline<Event> = Timeline(),
   failing: Map<(Rank, Size), Checks> = Map(),  // By rank and step.
@@ -29,8 +31,14 @@ pub fn run(plan: Plan) -> Simulation {
   simulation
 }
 
+// The greatest message depth at which a survivor returned from a step, if there's a survivor.
+pub fn Simulation.depth(self, step: Size) -> Size? {
+  @job.survivors().map(rank => @meter.depth(rank, step)).max()
+}
+
 fn Simulation.new(plan: Plan) -> Simulation {
-  var simulation = Simulation { job: Cluster(plan.size), plan, rng: random.new(plan.seed) }
+  meter = DepthMeter(plan.size, plan.steps)
+  var simulation = Simulation { job: Cluster(plan.size), plan, meter, rng: random.new(plan.seed) }
   for failure in plan.failures {
     simulation.failing.get_or_insert((failure.rank, failure.step), Set()).add(failure.check)
   }
@@ -94,8 +102,13 @@ fn Simulation.notify(edit self, rank: Rank, casualty: Rank) {
 
 fn Simulation.deliver(edit self, id: MessageId) {
   message = @job.in_flight[id]
-  if not @job.is_alive(message.sender) and @rng.chance(0.5) { return @job.lose(id) }
+  if not @job.is_alive(message.sender) and @rng.chance(0.5) {
+    @meter.lost(id)
+    return @job.lose(id)
+  }
+
   rank = message.recipient
+  @meter.arriving(id, message, @job.nodes[rank])
   finished = @finished(rank)
   sent = @job.deliver(id)
   @follow_up(rank, finished, sent)
@@ -103,7 +116,11 @@ fn Simulation.deliver(edit self, id: MessageId) {
 
 // Carries the messages that a process has just sent, and starts its next step if it has returned.
 fn Simulation.follow_up(edit self, rank: Rank, finished_before: Size, sent: [MessageId]) {
-  for id in sent { @schedule_within(@plan.latency, :arrival(id)) }
+  for id in sent {
+    @meter.sent(id, @job.in_flight[id])
+    @schedule_within(@plan.latency, :arrival(id))
+  }
+
   finished = @finished(rank)
   if finished_before < finished < @plan.steps { @begin_step(rank, finished + 1) }
 }

@@ -53,3 +53,22 @@ test "random runs keep every rule" (seed: u32) {
     random_crashes: rng.below(size - crashes.size + 1),
   })
 }
+
+test "with no crashes, the depth of each step is down the tree and back" {
+  (size, depth) = each((1, 0), (2, 2), (3, 2), (4, 4), (100, 12), (1024, 20))
+  simulation = run_checked(Plan { size, steps: 3, work: 50, latency: 20 })
+  for step in 1..=3 { expect simulation.depth(step) == depth }
+}
+
+test "a decision that a replacement root recovers has a longer chain" {
+  // The root decides at tick 2, and dies as its two messages arrive. If only rank 2's survives,
+  // the decision goes on from there to rank 1. If neither does, rank 2 reports, and rank 1 answers.
+  var outcomes = Set<(Size, Size)>()
+  for seed in 0..40 {
+    simulation = run_checked(Plan { size: 3, seed, crashes: [Crash { rank: 0, tick: 3 }] })
+    depth = simulation.depth(1) else panic("two survive")
+    outcomes.add((simulation.job.returned[1][0].casualties.count(), depth))
+  }
+
+  expect outcomes.keys().sorted() == [(0, 2), (0, 3), (1, 2)]
+}
