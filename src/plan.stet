@@ -8,8 +8,41 @@ pub type Positive = Int where 1 <= it <= 0xffff_ffff
 
 pub data Crash { rank: Rank, tick: Tick }
 
+pub Crash is Shown {
+  fn text(self) -> Text { "{@rank}:{@tick}" }
+}
+
+pub Crash is FromText {
+  misfit = "must be RANK:TICK, as in 0:250"
+
+  fn read(text: Str) -> Crash? {
+    [rank, tick] = text.split(':').list() else return none
+    Crash { rank: try read_count(rank), tick: try read_count(tick) }
+  }
+}
+
 // One process's check that fails in one step.
 pub data Failure { rank: Rank, step: Size, check: Text }
+
+pub Failure is Shown {
+  fn text(self) -> Text { "{@rank}:{@step}:{@check}" }
+}
+
+pub Failure is FromText {
+  misfit = "must be RANK:STEP:CHECK, as in 17:1:mass, where CHECK has letters, digits or _"
+
+  fn read(text: Str) -> Failure? {
+    [rank, step, check] = text.split(':').list() else return none
+    if not is_check_name(check) { return none }
+    Failure { rank: try read_count(rank), step: try read_count(step), check }
+  }
+}
+
+fn read_count(text: Str) -> Count? { Count.of(try text.parse_digits(10)) }
+
+fn is_check_name(name: Str) -> Bool {
+  not name.is_empty() and name.bytes.all(c => c.is_letter() or c.is_digit() or c == '_')
+}
 
 // Each delay is drawn anew every time, from one tick up to the number here.
 pub data Plan {
@@ -22,4 +55,27 @@ pub data Plan {
   failures: List<Failure> = [],
   crashes: List<Crash> = [],
   random_crashes: Count = 0,  // Of processes that aren't in `crashes`.
+}
+
+// Says what's wrong with a plan that asks for something that can't happen.
+pub fn Plan.problem(self) -> LogLine? {
+  last = @size - 1
+  if @crashes.first_where(crash => crash.rank > last) is some(crash) {
+    return "rank {crash.rank} can't crash, since the ranks are 0 to {last}"
+  }
+
+  if @failures.first_where(failure => failure.rank > last) is some(failure) {
+    return "rank {failure.rank} can't fail a check, since the ranks are 0 to {last}"
+  }
+
+  if @failures.first_where(failure => not 1 <= failure.step <= @steps) is some(failure) {
+    return "no check can fail in step {failure.step}, since the steps are 1 to {@steps}"
+  }
+
+  spared = @size - Set.of(@crashes.map(crash => crash.rank)).size
+  if @random_crashes > spared {
+    return "{@random_crashes} can't crash at random, since only {spared} may be chosen"
+  }
+
+  none
 }

@@ -6,16 +6,20 @@ import ./cluster { Cluster, MessageId }
 import ./depth { DepthMeter }
 import ./node { Checks }
 import ./plan { Plan }
-import ./timeline { Timeline }
+import ./timeline { Tick, Timeline }
 import ./tree { Rank }
 
 type Event = vote(Rank) | crash(Rank) | notice(rank: Rank, casualty: Rank) | arrival(MessageId)
 
+// The greatest message depth at which any process returned from a step, and when the last one did.
+pub data StepCost { depth: Size = 0, end: Tick = 0 }
+
 pub type Simulation {
   pub readonly job: Cluster,
-  plan: Plan,
+  pub readonly plan: Plan,
   meter: DepthMeter,
   rng: random.Rng,
+  pub readonly costs: Map<Size, StepCost> = Map(),  // By step.
   timeline: Timeline<Event> = Timeline(),
   failing: Map<(Rank, Size), Checks> = Map(),  // By rank and step.
   doomed: Map<Size, List<Rank>> = Map(),       // The random crashes of steps that haven't begun.
@@ -23,17 +27,14 @@ pub type Simulation {
 
 // Runs until nothing is left to happen.
 pub fn run(plan: Plan) -> Simulation {
+  require plan.problem() is none
+
   var simulation = Simulation(plan)
   while simulation.timeline.advance() is some(events) {
     for event in events { simulation.handle(event) }
   }
 
   simulation
-}
-
-// The greatest message depth at which a survivor returned from a step, if there's a survivor.
-pub fn Simulation.depth(self, step: Size) -> Size? {
-  @job.survivors().map(rank => @meter.depth(rank, step)).max()
 }
 
 fn Simulation.new(plan: Plan) -> Simulation {
@@ -122,7 +123,10 @@ fn Simulation.follow_up(edit self, rank: Rank, finished_before: Size, sent: [Mes
   }
 
   finished = @finished(rank)
-  if finished_before < finished < @plan.steps { @begin_step(rank, finished + 1) }
+  if finished == finished_before { return }
+  edit cost = @costs.get_or_insert(finished, StepCost {})
+  cost = StepCost { depth: max(cost.depth, @meter.depth(rank, finished)), end: @timeline.now }
+  if finished < @plan.steps { @begin_step(rank, finished + 1) }
 }
 
 // How many steps a process has returned from.

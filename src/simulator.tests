@@ -57,7 +57,7 @@ test "random runs keep every rule" (seed: u32) {
 test "with no crashes, the depth of each step is down the tree and back" {
   (size, depth) = each((1, 0), (2, 2), (3, 2), (4, 4), (100, 12), (1024, 20))
   simulation = run_checked(Plan { size, steps: 3, work: 50, latency: 20 })
-  for step in 1..=3 { expect simulation.depth(step) == depth }
+  for step in 1..=3 { expect simulation.costs[step].depth == depth }
 }
 
 test "a decision that a replacement root recovers has a longer chain" {
@@ -66,7 +66,7 @@ test "a decision that a replacement root recovers has a longer chain" {
   var outcomes = Set<(Size, Size)>()
   for seed in 0..40 {
     simulation = run_checked(Plan { size: 3, seed, crashes: [Crash { rank: 0, tick: 3 }] })
-    depth = simulation.depth(1) else panic("two survive")
+    depth = simulation.costs[1].depth
     outcomes.add((simulation.job.returned[1][0].casualties.count(), depth))
   }
 

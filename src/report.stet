@@ -1,0 +1,74 @@
+// What the command prints about a finished run.
+import bitset { BitSet }
+import ./node { Decision }
+import ./simulator { Simulation }
+
+// Returns what the survivors agreed on in each step, or none if nobody survived.
+pub fn agreed(simulation: Simulation) -> Text? {
+  job = simulation.job
+  survivors = job.survivors()
+  decisions = job.returned[try survivors.first()]
+  if survivors.any(rank => job.returned[rank].size != simulation.plan.steps) {
+    panic("a survivor is stuck in a vote")
+  }
+
+  var output = "", earlier = BitSet.new()
+  for decision in decisions {
+    cost = simulation.costs[decision.step]
+    output.add("step {decision.step}: {verdict(decision, earlier)}\n")
+    output.add("  failed checks: {listing(decision.failed.keys().sorted())}\n")
+    output.add("  casualties:    {ranges(decision.casualties)}\n")
+    output.add("  message depth: {cost.depth}, done at tick {cost.end}\n")
+    earlier = decision.casualties
+  }
+
+  output.add("{survivors.size} of {job.nodes.size} survived and agreed, ")
+  output.add("with {job.sent_count.with_noun("message", "messages")}\n")
+  unlisted = without(job.crashed, earlier)
+  if not unlisted.is_empty() {
+    output.add("crashed after voting in the last step, and not listed: {ranges(unlisted)}\n")
+  }
+
+  output
+}
+
+// A step is kept if no check failed and it added nobody to the `earlier` casualties.
+fn verdict(decision: Decision, earlier: BitSet) -> Text {
+  failed = decision.failed.size
+  lost = without(decision.casualties, earlier).count()
+  var reasons = List<Text>()
+  if failed > 0 {
+    reasons.push(failed.with_noun("failed check", "failed checks"))
+  }
+
+  if lost > 0 {
+    reasons.push(lost.with_noun("new casualty", "new casualties"))
+  }
+
+  if reasons.is_empty() { "keep" } else { "discard ({reasons.join(", ")})" }
+}
+
+fn without(take ranks: BitSet, others: BitSet) -> BitSet {
+  ranks.remove_all(others)
+  ranks
+}
+
+fn listing(items: [Text]) -> Text {
+  if items.is_empty() { "none" } else { items.join(" ") }
+}
+
+// Lists ranks in order, with each unbroken run written as in 4-7.
+fn ranges(ranks: BitSet) -> Text {
+  var runs = List<Text>()
+  for first in ranks.iter() {
+    if ranks.has(first - 1) { continue }
+    var last = first
+    while ranks.has(last + 1) { last += 1 }
+    runs.push(if last == first { "{first}" } else { "{first}-{last}" })
+  }
+
+  listing(runs)
+}
+
+expect ranges(BitSet.new()) == "none"
+expect ranges(BitSet.of([0, 2, 3, 62, 63, 64, 70])) == "0 2-3 62-64 70"
