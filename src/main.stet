@@ -4,6 +4,7 @@ import io
 import ./plan { Count, Crash, Failure, Plan, Positive }
 import ./report
 import ./simulator
+import ./story
 
 // Simulates processes that agree on each time step's failed checks and casualties, while some die.
 // Ranks count from 0 and steps from 1. Each delay is random, from 1 tick to the number given.
@@ -17,6 +18,7 @@ data Options {
   latency: Positive = 10,        // the longest time that a message takes
   notice_delay: Positive = 100,  // the longest time that a crash notice takes
   seed: Int = 1,                 // the same seed and options give the same run
+  trace: Bool,                   // print every vote, crash, notice, message and return
 }
 
 Options is cli.Cli {
@@ -47,7 +49,11 @@ fn main() -> u8 {
   wanted = options.plan()
   if wanted.problem() is some(problem) { return cli.report(cli.invalid("survivors", problem)) }
 
-  agreed = report.agreed(simulator.run(wanted))
+  simulation = simulator.run(wanted, (tick, happening) => {
+    if options.trace { Console.print(story.line(tick, happening)) }
+  })
+
+  agreed = report.agreed(simulation)
     else return io.report(1, "survivors: every process crashed, so nobody is left to agree")
 
   for line in agreed.lines() { Console.print(line) }

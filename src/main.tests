@@ -100,3 +100,33 @@ test "a plan that can't happen exits with 2" with scenarios {
     expect run_command(arguments) == CommandResult { exit_code: 2, stderr }
   })
 }
+
+test "a trace shows a replacement root recovering the decision of a dead one" with scenarios {
+  with_tool(() => {
+    expect run_command("-n 3 --steps 1 --crash 0:3 --seed 3 --trace {lockstep}") == CommandResult {
+      stdout: """
+        tick 1: 0 votes in step 1
+        tick 1: 1 votes in step 1
+        tick 1: 2 votes in step 1
+        tick 2: 0 gets 1's report on step 1
+        tick 2: 0 gets 2's report on step 1
+        tick 2: 0 returns from step 1: failed checks none, casualties none
+        tick 3: 0 crashes
+        tick 3: 0's decision on step 1 is lost on its way to 1
+        tick 3: 2 gets 0's decision on step 1
+        tick 3: 2 returns from step 1: failed checks none, casualties none
+        tick 4: 1 is told that 0 crashed
+        tick 4: 2 is told that 0 crashed
+        tick 5: 1 gets 2's decision on step 1
+        tick 5: 1 returns from step 1: failed checks none, casualties none
+        step 1: keep
+          failed checks: none
+          casualties:    none
+          message depth: 3, done at tick 5
+        2 of 3 survived and agreed, with 5 messages
+        crashed after voting in the last step, and not listed: 0
+
+        """,
+    }
+  })
+}

@@ -1,6 +1,6 @@
 // What the command prints about a finished run.
 import bitset { BitSet }
-import ./node { Decision }
+import ./node { Checks, Decision }
 import ./simulator { Simulation }
 
 // Returns what the survivors agreed on in each step, or none if nobody survived.
@@ -16,7 +16,7 @@ pub fn agreed(simulation: Simulation) -> Text? {
   for decision in decisions {
     cost = simulation.costs[decision.step]
     output.add("step {decision.step}: {verdict(decision, earlier)}\n")
-    output.add("  failed checks: {listing(decision.failed.keys().sorted())}\n")
+    output.add("  failed checks: {flags(decision.failed)}\n")
     output.add("  casualties:    {ranges(decision.casualties)}\n")
     output.add("  message depth: {cost.depth}, done at tick {cost.end}\n")
     earlier = decision.casualties
@@ -57,8 +57,10 @@ fn listing(items: [Text]) -> Text {
   if items.is_empty() { "none" } else { items.join(" ") }
 }
 
+pub fn flags(failed: Checks) -> Text { listing(failed.keys().sorted()) }
+
 // Lists ranks in order, with each unbroken run written as in 4-7.
-fn ranges(ranks: BitSet) -> Text {
+pub fn ranges(ranks: BitSet) -> Text {
   var runs = List<Text>()
   for first in ranks.iter() {
     if ranks.has(first - 1) { continue }

@@ -4,8 +4,9 @@ import bitset { BitSet }
 import random
 import ./cluster { Cluster, MessageId }
 import ./depth { DepthMeter }
-import ./node { Checks }
+import ./node { Checks, Message }
 import ./plan { Plan }
+import ./story { Fate, Happening, Parcel }
 import ./timeline { Tick, Timeline }
 import ./tree { Rank }
 
@@ -23,15 +24,20 @@ pub type Simulation {
   timeline: Timeline<Event> = Timeline(),
   failing: Map<(Rank, Size), Checks> = Map(),  // By rank and step.
   doomed: Map<Size, List<Rank>> = Map(),       // The random crashes of steps that haven't begun.
+  news: List<Happening> = [],                  // What has happened that `watch` hasn't been told.
 }
 
-// Runs until nothing is left to happen.
-pub fn run(plan: Plan) -> Simulation {
+// Runs until nothing is left to happen, and tells `watch` of each thing that does.
+pub fn run(plan: Plan, watch: fn(Tick, Happening)) -> Simulation {
   require plan.problem() is none
 
   var simulation = Simulation(plan)
   while simulation.timeline.advance() is some(events) {
-    for event in events { simulation.handle(event) }
+    for event in events {
+      simulation.handle(event)
+      for happening in simulation.news { watch(simulation.timeline.now, happening) }
+      simulation.news.clear()
+    }
   }
 
   simulation
@@ -82,12 +88,14 @@ fn Simulation.handle(edit self, event: Event) {
 fn Simulation.vote(edit self, rank: Rank) {
   if not @job.is_alive(rank) { return }
   finished = @finished(rank)
+  @news.push(:voted(rank, finished + 1))
   sent = @job.vote(rank, @failing.swap_remove((rank, finished + 1)) else Set())
   @follow_up(rank, finished, sent)
 }
 
 fn Simulation.crash(edit self, casualty: Rank) {
   if not @job.is_alive(casualty) { return }
+  @news.push(:crashed(casualty))
   @job.crash(casualty)
   for rank in @job.survivors() {
     @schedule_within(@plan.notice_delay, :notice(rank, casualty))
@@ -97,13 +105,17 @@ fn Simulation.crash(edit self, casualty: Rank) {
 fn Simulation.notify(edit self, rank: Rank, casualty: Rank) {
   if not @job.is_alive(rank) { return }
   finished = @finished(rank)
+  @news.push(:noticed(rank, casualty))
   sent = @job.notify(rank, casualty)
   @follow_up(rank, finished, sent)
 }
 
 fn Simulation.deliver(edit self, id: MessageId) {
   message = @job.in_flight[id]
-  if not @job.is_alive(message.sender) and @rng.chance(0.5) {
+  is_lost = not @job.is_alive(message.sender) and @rng.chance(0.5)
+  fate = if is_lost { Fate.lost } else { @reception(message) }
+  @news.push(:carried(Parcel.of(message), fate))
+  if is_lost {
     @meter.lost(id)
     return @job.lose(id)
   }
@@ -115,6 +127,11 @@ fn Simulation.deliver(edit self, id: MessageId) {
   @follow_up(rank, finished, sent)
 }
 
+fn Simulation.reception(self, message: Message) -> Fate {
+  if not @job.is_alive(message.recipient) { return :undeliverable }
+  if @job.nodes[message.recipient].dead.has(message.sender) { :ignored } else { :accepted }
+}
+
 // Carries the messages that a process has just sent, and starts its next step if it has returned.
 fn Simulation.follow_up(edit self, rank: Rank, finished_before: Size, sent: [MessageId]) {
   for id in sent {
@@ -124,6 +141,7 @@ fn Simulation.follow_up(edit self, rank: Rank, finished_before: Size, sent: [Mes
 
   finished = @finished(rank)
   if finished == finished_before { return }
+  @news.push(:returned(rank, @job.returned[rank][finished - 1]))
   edit cost = @costs.get_or_insert(finished, StepCost {})
   cost = StepCost { depth: max(cost.depth, @meter.depth(rank, finished)), end: @timeline.now }
   if finished < @plan.steps { @begin_step(rank, finished + 1) }

@@ -2,7 +2,7 @@ import ./oracle { expect_finished, expect_safe }
 import ./plan { Crash, Failure }
 
 fn run_checked(plan: Plan) -> Simulation {
-  simulation = run(plan)
+  simulation = run(plan, (_, _) => {})
   expect_safe(simulation.job, plan.failures)
   expect_finished(simulation.job, plan.steps)
   simulation

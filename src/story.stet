@@ -1,0 +1,49 @@
+// The lines that --trace prints, one for each thing that happens in a run.
+import ./node { Decision, Message }
+import ./report { flags, ranges }
+import ./timeline { Tick }
+import ./tree { Rank }
+
+// What a trace says of a message. One that isn't a report only passes on a step's decision.
+pub type Parcel { sender: Rank, recipient: Rank, step: Size, is_report: Bool }
+
+pub fn Parcel.of(message: Message) -> Parcel {
+  is_report = message.votes is not none
+  step = if is_report { message.latest.step + 1 } else { message.latest.step }
+  Parcel { sender: message.sender, recipient: message.recipient, step, is_report }
+}
+
+pub type Fate = accepted | ignored | lost | undeliverable
+
+pub type Happening =
+  | voted(Rank, step: Size)
+  | crashed(Rank)
+  | noticed(Rank, casualty: Rank)
+  | carried(Parcel, Fate)
+  | returned(Rank, Frozen<Decision>)
+
+pub fn line(tick: Tick, happening: Happening) -> Text {
+  description = match happening {
+    :voted(rank, step) => "{rank} votes in step {step}"
+    :crashed(rank) => "{rank} crashes"
+    :noticed(rank, casualty) => "{rank} is told that {casualty} crashed"
+    :carried(parcel, fate) => journey(parcel, fate)
+    :returned(rank, decision) => {
+      outcome = "failed checks {flags(decision.failed)}, casualties {ranges(decision.casualties)}"
+      "{rank} returns from step {decision.step}: {outcome}"
+    }
+  }
+
+  "tick {tick}: {description}"
+}
+
+fn journey(parcel: Parcel, fate: Fate) -> Text {
+  kind = if parcel.is_report { "report" } else { "decision" }
+  what = "{parcel.sender}'s {kind} on step {parcel.step}"
+  match fate {
+    :accepted => "{parcel.recipient} gets {what}"
+    :ignored => "{parcel.recipient} ignores {what}, knowing of the crash"
+    :lost => "{what} is lost on its way to {parcel.recipient}"
+    :undeliverable => "{what} finds {parcel.recipient} dead"
+  }
+}
