@@ -2,12 +2,14 @@
 // can happen. The caller chooses their order, so there's no time here.
 import bitset { BitSet }
 import ./node { Checks, Decision, Message, Node }
+import ./plan { Failure }
 import ./tree { Rank }
 
 pub type MessageId = Size
 
 pub type Cluster {
   pub readonly nodes: List<Node>,
+  pub readonly failures: List<Failure>,  // The checks that fail, if their processes get to vote.
   pub readonly crashed: BitSet = BitSet.new(),
   pub readonly in_flight: Map<MessageId, Message> = Map(),
   pub readonly sent_count: Size = 0,
@@ -16,9 +18,10 @@ pub type Cluster {
   pub readonly returned: List<List<Frozen<Decision>>>,
 }
 
-pub fn Cluster.new(size: Size) -> Cluster {
+pub fn Cluster.new(size: Size, take failures: List<Failure>) -> Cluster {
   Cluster {
     nodes: List.filled_by(size, rank => Node(rank, size)),
+    failures,
     returned: List.filled_by(size, _ => List<Frozen<Decision>>()),
   }
 }
@@ -30,11 +33,21 @@ pub fn Cluster.is_alive(self, rank: Int) -> Bool {
 pub fn Cluster.survivors(self) -> List<Rank> { @crashed.complement(@nodes.size).list() }
 
 // A process votes on its next step. Like `notify` and `deliver`, returns the messages that it sent.
-pub fn Cluster.vote(edit self, rank: Rank, failed: Checks) -> List<MessageId> {
+pub fn Cluster.vote(edit self, rank: Rank) -> List<MessageId> {
   require @is_alive(rank) and not @nodes[rank].has_voted
 
+  failed = failed_checks(@failures, rank, @nodes[rank].latest.step + 1)
   @nodes[rank].vote(failed)
   @act(rank)
+}
+
+fn failed_checks(failures: [Failure], rank: Rank, step: Int) -> Checks {
+  var failed = Set<Text>()
+  for failure in failures {
+    if failure.rank == rank and failure.step == step { failed.add(failure.check) }
+  }
+
+  failed
 }
 
 // A process stops for good, and nobody knows yet.

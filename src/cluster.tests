@@ -8,17 +8,15 @@ type Event = vote(Rank) | notify(Rank, Rank) | deliver(MessageId) | crash(Rank)
 // A job in which each process fails a check of its own in each step, so that any lost vote shows.
 data World { job: Cluster, steps: Size, max_crashes: Size, failures: List<Failure> }
 
-fn check_name(rank: Rank, step: Size) -> Text { "{rank}.{step}" }
-
 fn World.new(size: Size, steps: Size, max_crashes: Size) -> World {
   var failures = List<Failure>()
   for rank in 0..size {
     for step in 1..=steps {
-      failures.push(Failure { rank, step, check: check_name(rank, step) })
+      failures.push(Failure { rank, step, check: "{rank}.{step}" })
     }
   }
 
-  World { job: Cluster(size), steps, max_crashes, failures }
+  World { job: Cluster(size, failures), steps, max_crashes, failures }
 }
 
 // The events that have to happen sooner or later.
@@ -55,9 +53,7 @@ fn World.can_matter(self, message: Message) -> Bool { @job.is_alive(message.reci
 
 fn World.apply(edit self, event: Event) {
   match event {
-    :vote(rank) => {
-      _ = @job.vote(rank, Set.of([check_name(rank, @job.returned[rank].size + 1)]))
-    }
+    :vote(rank) => _ = @job.vote(rank)
     :notify(rank, casualty) => _ = @job.notify(rank, casualty)
     :deliver(id) => _ = @job.deliver(id)
     :crash(rank) => @job.crash(rank)

@@ -4,7 +4,7 @@ import bitset { BitSet }
 import random
 import ./cluster { Cluster, MessageId }
 import ./depth { DepthMeter }
-import ./node { Checks, Message }
+import ./node { Message }
 import ./plan { Plan }
 import ./story { Fate, Happening, Parcel }
 import ./timeline { Tick, Timeline }
@@ -22,9 +22,8 @@ pub type Simulation {
   rng: random.Rng,
   pub readonly costs: Map<Size, StepCost> = Map(),  // By step.
   timeline: Timeline<Event> = Timeline(),
-  failing: Map<(Rank, Size), Checks> = Map(),  // By rank and step.
-  doomed: Map<Size, List<Rank>> = Map(),       // The random crashes of steps that haven't begun.
-  news: List<Happening> = [],                  // What has happened that `watch` hasn't been told.
+  doomed: Map<Size, List<Rank>> = Map(),  // The random crashes of steps that haven't begun.
+  news: List<Happening> = [],             // What has happened that `watch` hasn't been told.
 }
 
 // Runs until nothing is left to happen, and tells `watch` of each thing that does.
@@ -44,12 +43,9 @@ pub fn run(plan: Plan, watch: fn(Tick, Happening)) -> Simulation {
 }
 
 fn Simulation.new(plan: Plan) -> Simulation {
+  job = Cluster(plan.size, plan.failures)
   meter = DepthMeter(plan.size, plan.steps)
-  var simulation = Simulation { job: Cluster(plan.size), plan, meter, rng: random.new(plan.seed) }
-  for failure in plan.failures {
-    simulation.failing.get_or_insert((failure.rank, failure.step), Set()).add(failure.check)
-  }
-
+  var simulation = Simulation { job, plan, meter, rng: random.new(plan.seed) }
   for crash in plan.crashes { simulation.timeline.schedule(crash.tick, :crash(crash.rank)) }
   simulation.choose_random_crashes()
   for rank in 0..plan.size { simulation.begin_step(rank, 1) }
@@ -89,7 +85,7 @@ fn Simulation.vote(edit self, rank: Rank) {
   if not @job.is_alive(rank) { return }
   finished = @finished(rank)
   @news.push(:voted(rank, finished + 1))
-  sent = @job.vote(rank, @failing.swap_remove((rank, finished + 1)) else Set())
+  sent = @job.vote(rank)
   @follow_up(rank, finished, sent)
 }
 
