@@ -2,7 +2,7 @@
 // hands it an input (`vote`, `notice` or `receive`), calls `act`, and sends the messages that it
 // gets.
 import bitset { BitSet }
-import ./tree { Rank }
+import ./tree { Rank, are_linked, is_lowest, is_under, leads }
 
 // The flags of a vote: the names of the checks that failed.
 pub type Checks = Set<Text>
@@ -39,6 +39,49 @@ pub type Node {
   pub readonly failed: Checks = Set(),
   pub readonly heard: Set<Rank> = Set(),  // The children whose reports are in `failed`.
   pub readonly reported_to: Rank? = none,
+}
+
+// Its own vote is in, and so is a report for everyone under `top` that it doesn't know to be dead.
+pub spec fn Node.has_heard_all_under(self, top: Int) -> Bool {
+  @has_voted and every other in 0..@size {
+    if is_under(other, top) and other != @rank and not @dead.has(other) {
+      any child in @heard { is_under(other, child) }
+    }
+  }
+}
+
+// The message goes to a neighbor, and tells the truth. If it's a report, it's a complete one.
+pub spec fn Node.may_send(self, message: Message) -> Bool {
+  message.sender == @rank
+    and message.recipient < @size
+    and are_linked(@dead, @rank, message.recipient)
+    and identical(message.dead, @dead)
+    and identical(message.latest, @latest)
+    and if message.votes is some(votes) {
+      leads(@dead, message.recipient, @rank)
+        and @has_heard_all_under(@rank)
+        and identical(votes, @failed)
+    }
+}
+
+// It's the root, and has turned all the votes that it had `before` into a decision.
+pub spec fn Node.has_decided_since(self, before: Node) -> Bool {
+  is_lowest(before.dead, before.rank)
+    and before.has_heard_all_under(0)
+    and @latest.step == before.latest.step + 1
+    and identical(@latest.failed, before.failed)
+    and identical(@latest.casualties, before.dead)
+    and not @has_voted
+    and @failed.is_empty()
+    and @heard.is_empty()
+}
+
+// It has taken nothing in and decided nothing since `before`.
+pub spec fn Node.has_only_sent_since(self, before: Node) -> Bool {
+  identical(@latest, before.latest)
+    and @has_voted == before.has_voted
+    and identical(@failed, before.failed)
+    and identical(@heard, before.heard)
 }
 
 pub fn Node.new(rank: Rank, size: Size) -> Node {
@@ -79,6 +122,12 @@ pub fn Node.receive(edit self, message: Message) {
 // That one rule announces a decision, answers a late orphan, and shows a replacement root what was
 // decided before it.
 pub fn Node.act(edit self) -> List<Message> {
+  claim @rank == old @rank and @size == old @size and identical(@dead, old @dead)
+  claim @has_only_sent_since(old self) or @has_decided_since(old self)
+  claim if @rank < @size {
+    every message in result { @may_send(message) }
+  }
+
   parent = tree.parent(@rank, @dead)
   children = tree.children(@rank, @size, @dead)
   has_all_votes = @has_voted and children.all(child => @heard.has(child))
@@ -95,7 +144,16 @@ pub fn Node.act(edit self) -> List<Message> {
     @finish(Frozen.of(Decision { step: @latest.step + 1, failed: @failed, casualties: @dead }))
   }
 
-  for child in children { @inform(child, edit outgoing) }
+  spec settled = self
+  for child in children {
+    invariant identical(self, Node { ..settled, informed: @informed })
+    invariant if @rank < @size {
+      every message in outgoing { settled.may_send(message) }
+    }
+
+    @inform(child, edit outgoing)
+  }
+
   outgoing
 }
 
