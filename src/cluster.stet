@@ -1,9 +1,11 @@
 // All the processes of a job, and the messages between them. Each public method is one thing that
 // can happen. The caller chooses their order, so there's no time here.
+part proofs/flags
+
 import bitset { BitSet }
 import ./node { Checks, Decision, Message, Node }
 import ./plan { Failure }
-import ./tree { Rank }
+import ./tree { Rank, is_under }
 
 pub type MessageId = Size
 
@@ -16,6 +18,41 @@ pub type Cluster {
 
   // For each rank, the decisions that it has returned to the climate model, from step 1 on.
   pub readonly returned: List<List<Frozen<Decision>>>,
+}
+  claim @returned.size == @nodes.size
+  claim every rank, process in @nodes { process.rank == rank and process.size == @nodes.size }
+  claim every decisions in @returned {
+    every decision in decisions { is_right(decision, @failures, @nodes.size, @crashed) }
+  }
+
+  // The rest are what the proof needs to hold along the way.
+  claim every process in @nodes { node_is_truthful(process, @failures, @crashed) }
+  claim every _, message in @in_flight {
+    message_is_truthful(message, @failures, @nodes.size, @crashed)
+  }
+
+// Only the dead are listed, only checks that failed in the step are flagged, and every one of those
+// is flagged unless its process is listed. So a survivor's always is.
+spec fn is_right(decision: Decision, failures: [Failure], size: Int, crashed: BitSet) -> Bool {
+  is_within(decision.casualties, crashed)
+    and invents_nothing(decision.failed, failures, decision.step)
+    and every failure in failures {
+      if failure.step == decision.step and decision.step > 0 and failure.rank < size {
+        decision.failed.has(failure.check) or decision.casualties.has(failure.rank)
+      }
+    }
+}
+
+spec fn is_within(ranks: BitSet, others: BitSet) -> Bool {
+  every rank: Int {
+    if ranks.has(rank) { others.has(rank) }
+  }
+}
+
+spec fn invents_nothing(failed: Checks, failures: [Failure], step: Int) -> Bool {
+  every check in failed {
+    any failure in failures { failure.step == step and failure.check == check }
+  }
 }
 
 pub fn Cluster.new(size: Size, take failures: List<Failure>) -> Cluster {
@@ -42,6 +79,11 @@ pub fn Cluster.vote(edit self, rank: Rank) -> List<MessageId> {
 }
 
 fn failed_checks(failures: [Failure], rank: Rank, step: Int) -> Checks {
+  claim invents_nothing(result, failures, step)
+  claim every failure in failures {
+    if failure.rank == rank and failure.step == step { result.has(failure.check) }
+  }
+
   var failed = Set<Text>()
   for failure in failures {
     if failure.rank == rank and failure.step == step { failed.add(failure.check) }
@@ -71,7 +113,7 @@ pub fn Cluster.deliver(edit self, id: MessageId) -> List<MessageId> {
   rank = message.recipient
   if not @is_alive(rank) { return [] }
   @nodes[rank].receive(message)
-  @record_return(rank)
+  record_return(edit @returned[rank], @nodes[rank].latest)
   @act(rank)
 }
 
@@ -79,19 +121,25 @@ pub fn Cluster.deliver(edit self, id: MessageId) -> List<MessageId> {
 pub fn Cluster.lose(edit self, id: MessageId) { @in_flight.swap_remove(id) }
 
 fn Cluster.act(edit self, rank: Rank) -> List<MessageId> {
-  outgoing = @nodes[rank].act()
-  @record_return(rank)
-  var sent = List<MessageId>()
-  for message in take outgoing {
-    sent.push(@sent_count)
-    @in_flight[@sent_count] = message
-    @sent_count += 1
-  }
+  proved require @is_alive(rank)
 
+  outgoing = @nodes[rank].act()
+  record_return(edit @returned[rank], @nodes[rank].latest)
+  var sent = List<MessageId>()
+  for message in outgoing { sent.push(@send(message)) }
   sent
 }
 
-fn Cluster.record_return(edit self, rank: Rank) {
-  latest = @nodes[rank].latest
-  if latest.step > @returned[rank].size { @returned[rank].push(latest) }
+fn Cluster.send(edit self, message: Message) -> MessageId {
+  proved require @is_alive(message.sender) and @nodes[message.sender].may_send(message)
+  claim identical(@nodes, old @nodes) and identical(@crashed, old @crashed)
+
+  id = @sent_count
+  @in_flight[id] = message
+  @sent_count += 1
+  id
+}
+
+fn record_return(edit decisions: List<Frozen<Decision>>, latest: Frozen<Decision>) {
+  if latest.step > decisions.size { decisions.push(latest) }
 }
