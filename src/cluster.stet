@@ -1,11 +1,11 @@
 // All the processes of a job, and the messages between them. Each public method is one thing that
 // can happen. The caller chooses their order, so there's no time here.
-part proofs/flags
+part proofs/flags, proofs/pace
 
 import bitset { BitSet }
 import ./node { Checks, Decision, Message, Node }
 import ./plan { Failure }
-import ./tree { Rank, is_under }
+import ./tree { Rank, are_linked, is_under, leads }
 
 pub type MessageId = Size
 
@@ -25,11 +25,28 @@ pub type Cluster {
     every decision in decisions { is_right(decision, @failures, @nodes.size, @crashed) }
   }
 
+  // Each process keeps the last decision that it returned, and no survivor lacks an earlier one.
+  claim every rank, decisions in @returned {
+    decisions.size == @nodes[rank].latest.step
+      and (every index, decision in decisions { decision.step == index + 1 })
+      and if decisions.size > 0 {
+        identical(decisions[decisions.size - 1], @nodes[rank].latest)
+      }
+  }
+
+  claim every ahead in 0..@nodes.size {
+    every behind in 0..@nodes.size {
+      if not @crashed.has(behind) { @nodes[ahead].latest.step <= @nodes[behind].latest.step + 1 }
+    }
+  }
+
   // The rest are what the proof needs to hold along the way.
   claim every process in @nodes { node_is_truthful(process, @failures, @crashed) }
   claim every _, message in @in_flight {
     message_is_truthful(message, @failures, @nodes.size, @crashed)
   }
+  claim every process in @nodes { node_keeps_pace(process, @nodes, @crashed) }
+  claim every _, message in @in_flight { message_keeps_pace(message, @nodes, @crashed) }
 
 // Only the dead are listed, only checks that failed in the step are flagged, and every one of those
 // is flagged unless its process is listed. So a survivor's always is.
