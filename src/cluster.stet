@@ -1,11 +1,11 @@
 // All the processes of a job, and the messages between them. Each public method is one thing that
 // can happen. The caller chooses their order, so there's no time here.
-part proofs/flags, proofs/pace
+part proofs/flags, proofs/pace, proofs/agreement
 
 import bitset { BitSet }
 import ./node { Checks, Decision, Message, Node }
 import ./plan { Failure }
-import ./tree { Rank, are_linked, is_under, leads }
+import ./tree { Rank, are_linked, is_lowest, is_under, leads }
 
 pub type MessageId = Size
 
@@ -18,6 +18,9 @@ pub type Cluster {
 
   // For each rank, the decisions that it has returned to the climate model, from step 1 on.
   pub readonly returned: List<List<Frozen<Decision>>>,
+
+  // What the latest root to decide had returned by then.
+  chosen: ProofOnly<List<Frozen<Decision>>> = proof_only([]),
 }
   claim @returned.size == @nodes.size
   claim every rank, process in @nodes { process.rank == rank and process.size == @nodes.size }
@@ -47,6 +50,9 @@ pub type Cluster {
   }
   claim every process in @nodes { node_keeps_pace(process, @nodes, @crashed) }
   claim every _, message in @in_flight { message_keeps_pace(message, @nodes, @crashed) }
+  claim none_outruns_an_ancestor(@nodes, @crashed)
+  claim reporters_are_held(@nodes, @in_flight, @crashed)
+  claim follows_the_chosen(@chosen, @returned, @nodes, @in_flight, @crashed)
 
 // Only the dead are listed, only checks that failed in the step are flagged, and every one of those
 // is flagged unless its process is listed. So a survivor's always is.
@@ -70,6 +76,27 @@ spec fn invents_nothing(failed: Checks, failures: [Failure], step: Int) -> Bool 
   every check in failed {
     any failure in failures { failure.step == step and failure.check == check }
   }
+}
+
+// Any two survivors that have returned from a step returned the same flags and casualties.
+pub proof fn survivors_agree(job: Cluster, a: Rank, b: Rank, index: Size) {
+  require job.is_alive(a) and index < job.returned[a].size
+  require job.is_alive(b) and index < job.returned[b].size
+  claim identical(job.returned[a][index], job.returned[b][index])
+}
+
+// A check that a survivor fails is in every result for that step.
+pub proof fn survivors_are_heard(job: Cluster, failure: Failure, rank: Rank) {
+  require job.failures.has(failure) and job.is_alive(failure.rank)
+  require rank < job.returned.size and 1 <= failure.step <= job.returned[rank].size
+  claim job.returned[rank][failure.step - 1].failed.has(failure.check)
+}
+
+// If a process has returned a decision that a survivor still lacks, it still holds that decision.
+pub proof fn decisions_are_kept(job: Cluster, holder: Rank, asker: Rank, index: Size) {
+  require holder < job.returned.size and job.is_alive(asker)
+  require job.returned[asker].size <= index < job.returned[holder].size
+  claim identical(job.nodes[holder].latest, job.returned[holder][index])
 }
 
 pub fn Cluster.new(size: Size, take failures: List<Failure>) -> Cluster {
@@ -126,10 +153,13 @@ pub fn Cluster.notify(edit self, rank: Rank, casualty: Rank) -> List<MessageId> 
 
 // A message arrives, though its recipient may be dead.
 pub fn Cluster.deliver(edit self, id: MessageId) -> List<MessageId> {
+  spec earlier_nodes = @nodes
+  spec earlier_flight = @in_flight
   message = @in_flight.swap_remove(id) else panic("message {id} isn't in flight")
   rank = message.recipient
   if not @is_alive(rank) { return [] }
   @nodes[rank].receive(message)
+  proof receiving_keeps_holds(earlier_nodes, @nodes, earlier_flight, @in_flight, @crashed, id)
   record_return(edit @returned[rank], @nodes[rank].latest)
   @act(rank)
 }
@@ -140,8 +170,12 @@ pub fn Cluster.lose(edit self, id: MessageId) { @in_flight.swap_remove(id) }
 fn Cluster.act(edit self, rank: Rank) -> List<MessageId> {
   proved require @is_alive(rank)
 
+  spec finished = @nodes[rank].latest.step
+  spec earlier = @nodes
   outgoing = @nodes[rank].act()
   record_return(edit @returned[rank], @nodes[rank].latest)
+  proof acting_keeps_holds(earlier, @nodes, @in_flight, @crashed, rank)
+  @chosen = proof_only(if @nodes[rank].latest.step > finished { @returned[rank] } else { @chosen })
   var sent = List<MessageId>()
   for message in outgoing { sent.push(@send(message)) }
   sent
@@ -152,7 +186,9 @@ fn Cluster.send(edit self, message: Message) -> MessageId {
   claim identical(@nodes, old @nodes) and identical(@crashed, old @crashed)
 
   id = @sent_count
+  spec earlier = @in_flight
   @in_flight[id] = message
+  proof sending_keeps_holds(@nodes, earlier, @in_flight, @crashed, message)
   @sent_count += 1
   id
 }

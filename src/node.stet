@@ -84,6 +84,25 @@ pub spec fn Node.has_only_sent_since(self, before: Node) -> Bool {
     and identical(@heard, before.heard)
 }
 
+// Since `before`, it has at most adopted the message's decision, and counted its report.
+pub spec fn Node.has_received_since(self, before: Node, message: Message) -> Bool {
+  step = @latest.step
+  is_accepted = not before.dead.has(message.sender)
+  (every rank: Int {
+    if before.dead.has(rank) { @dead.has(rank) }
+  })
+    and step
+      == (if is_accepted {
+        max(before.latest.step, message.latest.step)
+      } else {
+        before.latest.step
+      })
+    and every child in @heard {
+      (before.heard.has(child) and step == before.latest.step)
+        or (child == message.sender and message.votes is not none and step == message.latest.step)
+    }
+}
+
 pub fn Node.new(rank: Rank, size: Size) -> Node {
   start = Decision { step: 0, failed: Set(), casualties: BitSet.new() }
   Node { rank, size, latest: Frozen.of(start) }
@@ -101,6 +120,8 @@ pub fn Node.vote(edit self, failed: Checks) {
 pub fn Node.notice(edit self, casualty: Rank) { @dead.add(casualty) }
 
 pub fn Node.receive(edit self, message: Message) {
+  claim @has_received_since(old self, message)
+
   // This process may already have told a new parent that it has no decision. If it took one from
   // the dead now, a replacement root could make another.
   if @dead.has(message.sender) { return }
