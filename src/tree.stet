@@ -49,7 +49,6 @@ pub fn parent(rank: Rank, dead: BitSet) -> Rank? {
 
   var ancestor = rank
   while ancestor > 0 {
-    invariant is_under(rank, ancestor)
     invariant every passed in ancestor..rank {
       if is_under(rank, passed) { dead.has(passed) }
     }

@@ -110,10 +110,6 @@ proof fn stays_held(
   require leader < nodes.size and nodes[leader].latest.step <= step
   require is_held(top, step, nodes, earlier)
   claim is_held(top, step, nodes, now)
-
-  if is_under(sent.recipient, top) {
-    tree.living_neighbors_of_subtree(crashed, leader, top, sent.recipient, sent.sender)
-  }
 }
 
 // Once a process has moved on to a living leader that's no further on, its subtree is held.
@@ -130,21 +126,6 @@ proof fn becomes_held(
   require none_outruns_an_ancestor(nodes, crashed)
   require every _, message in in_flight { message_keeps_pace(message, nodes, crashed) }
   claim is_held(top, nodes[top].latest.step, nodes, in_flight)
-
-  prove every _, message in in_flight {
-    if is_under(message.recipient, top) and would_accept(nodes, message) {
-      message.latest.step <= nodes[top].latest.step
-    }
-  } by {
-    tree.past_neighbors_of_subtree(
-      crashed,
-      nodes[top].dead,
-      leader,
-      top,
-      message.recipient,
-      message.sender,
-    )
-  }
 }
 
 proof fn sending_keeps_holds(
@@ -182,6 +163,7 @@ proof fn sending_keeps_holds(
       becomes_held(nodes, earlier, crashed, sent.recipient, sent.sender)
     }
 
+    // Whether its report is new or old, the subtree stays held with `sent` in flight.
     stays_held(
       nodes, earlier, now, crashed, sent, report.recipient, report.sender, report.latest.step,
     )

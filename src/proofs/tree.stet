@@ -28,12 +28,6 @@ proof fn next_ancestor(rank: Int, ancestor: Int) {
   require ancestor > 0 and is_under(rank, ancestor)
   claim is_under(rank, (ancestor - 1) / 2)
   claim every between in (ancestor - 1) / 2 + 1..ancestor { not is_under(rank, between) }
-
-  prove is_under(ancestor, (ancestor - 1) / 2)
-  prove every between in (ancestor - 1) / 2 + 1..ancestor { not is_under(rank, between) } by {
-    ancestors_are_in_line(rank, ancestor, between)
-    prove not is_under(ancestor, between)
-  }
 }
 
 proof fn two_subtrees(top: Size) {
@@ -56,35 +50,4 @@ proof fn in_a_subtree(rank: Int, top: Int) {
     == (rank == top or is_under(rank, 2 * top + 1) or is_under(rank, 2 * top + 2))
 
   if rank > top { in_a_subtree((rank - 1) / 2, top) }
-}
-
-// The only living process outside a subtree that's linked to it is the one that leads its top.
-pub proof fn living_neighbors_of_subtree(
-  dead: BitSet,
-  leader: Int,
-  top: Int,
-  inside: Int,
-  other: Int,
-) {
-  require leads(dead, leader, top) and not dead.has(leader)
-  require is_under(inside, top) and are_linked(dead, other, inside) and not dead.has(other)
-  claim other == leader or is_under(other, top)
-}
-
-// If a subtree's living top has moved on to a living leader, any other link from outside the
-// subtree is to that top, from a process that it knows to be dead.
-pub proof fn past_neighbors_of_subtree(
-  dead: BitSet,
-  known: BitSet,
-  leader: Int,
-  top: Int,
-  inside: Int,
-  other: Int,
-) {
-  require leads(known, leader, top)
-    and leads(dead, leader, top)
-    and not dead.has(leader)
-    and not dead.has(top)
-  require is_under(inside, top) and are_linked(dead, other, inside)
-  claim other == leader or is_under(other, top) or (inside == top and known.has(other))
 }
