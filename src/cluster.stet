@@ -43,6 +43,11 @@ pub type Cluster {
     }
   }
 
+  // Nothing meets these claims by forgetting a failure, killing a process or taking a result back.
+  claim every method { identical(@failures, old @failures) }
+  claim every method except [crash] { identical(@crashed, old @crashed) }
+  claim every method { only_grew(old @returned, @returned) }
+
   // The rest are what the proof needs to hold along the way.
   claim every process in @nodes { node_is_truthful(process, @failures, @crashed) }
   claim every _, message in @in_flight {
@@ -78,6 +83,13 @@ spec fn invents_nothing(failed: Checks, failures: [Failure], step: Int) -> Bool 
   }
 }
 
+spec fn only_grew(earlier: [List<Frozen<Decision>>], now: [List<Frozen<Decision>>]) -> Bool {
+  earlier.size == now.size and every rank, decisions in earlier {
+    decisions.size <= now[rank].size
+      and every index, decision in decisions { identical(decision, now[rank][index]) }
+  }
+}
+
 // Any two survivors that have returned from a step returned the same flags and casualties.
 pub proof fn survivors_agree(job: Cluster, a: Rank, b: Rank, index: Size) {
   require job.is_alive(a) and index < job.returned[a].size
@@ -100,6 +112,9 @@ pub proof fn decisions_are_kept(job: Cluster, holder: Rank, asker: Rank, index: 
 }
 
 pub fn Cluster.new(size: Size, take failures: List<Failure>) -> Cluster {
+  claim result.nodes.size == size and identical(result.failures, old failures)
+  claim every rank in 0..size { not result.crashed.has(rank) }
+
   Cluster {
     nodes: List.filled_by(size, rank => Node(rank, size)),
     failures,
@@ -183,7 +198,7 @@ fn Cluster.act(edit self, rank: Rank) -> List<MessageId> {
 
 fn Cluster.send(edit self, message: Message) -> MessageId {
   proved require @is_alive(message.sender) and @nodes[message.sender].may_send(message)
-  claim identical(@nodes, old @nodes) and identical(@crashed, old @crashed)
+  claim identical(@nodes, old @nodes) and identical(@returned, old @returned)
 
   id = @sent_count
   spec earlier = @in_flight

@@ -87,16 +87,10 @@ pub spec fn Node.has_only_sent_since(self, before: Node) -> Bool {
 // Since `before`, it has at most adopted the message's decision, and counted its report.
 pub spec fn Node.has_received_since(self, before: Node, message: Message) -> Bool {
   step = @latest.step
-  is_accepted = not before.dead.has(message.sender)
-  (every rank: Int {
-    if before.dead.has(rank) { @dead.has(rank) }
-  })
-    and step
-      == (if is_accepted {
-        max(before.latest.step, message.latest.step)
-      } else {
-        before.latest.step
-      })
+  is_adopted = not before.dead.has(message.sender) and message.latest.step > before.latest.step
+  remembers_deaths = every rank: Int { not before.dead.has(rank) or @dead.has(rank) }
+  remembers_deaths
+    and step == (if is_adopted { message.latest.step } else { before.latest.step })
     and every child in @heard {
       (before.heard.has(child) and step == before.latest.step)
         or (child == message.sender and message.votes is not none and step == message.latest.step)
