@@ -14,3 +14,15 @@
 3. Nobody alive is called a casualty, and no check is flagged unless somebody failed it.
 4. A process keeps a finished decision for as long as a survivor might still ask for it.
 5. Every survivor returns from every step, whoever dies and whenever.
+
+## Other rules that a user would notice
+- A process that dies after its vote was counted may be left off that step's list. It's then a
+  casualty of the next step, or after the last step it's mentioned on a line of its own.
+- A listed casualty's failed check may or may not be flagged, depending on how far its vote got.
+- A process keeps only its latest decision. It drops the one before when it returns from a step.
+- A message between living processes always arrives, though perhaps out of order. One that's in
+  flight when its sender dies is lost half of the time.
+- Messages also carry the deaths that their sender knows of, so news may outrun a crash notice.
+- A process that has returned from the last step still answers messages and notices.
+- `--random-crashes` never picks a rank that `--crash` names. A rank that's named twice dies at the
+  earlier tick.
