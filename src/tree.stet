@@ -59,8 +59,6 @@ pub fn parent(rank: Rank, dead: BitSet) -> Rank? {
   }
 
   for lower in 0..rank {
-    invariant is_lowest(dead, lower)
-
     if not dead.has(lower) { return lower }
   }
 

@@ -146,6 +146,7 @@ proof fn sending_keeps_holds(
   require reporters_are_held(nodes, earlier, crashed)
   claim reporters_are_held(nodes, now, crashed)
 
+  // The subtrees whose reports have been counted stay held.
   prove every leader in 0..nodes.size {
     every child in nodes[leader].heard {
       if not crashed.has(leader) { is_held(child, nodes[leader].latest.step, nodes, now) }
