@@ -47,6 +47,44 @@ test "a casualty discards one step, and stays on the list" with scenarios {
   })
 }
 
+test "each step with a new casualty is discarded, and no other is" with scenarios {
+  with_tool(() => {
+    // Rank 4 dies at the tick of its vote in step 2.
+    expect run_command("-n 7 --steps 3 --crash 3:0 --crash 4:6 {lockstep}") == CommandResult {
+      stdout: """
+        step 1: discard (1 new casualty)
+          failed checks: none
+          casualties:    3
+          message depth: 4, done at tick 5
+        step 2: discard (1 new casualty)
+          failed checks: none
+          casualties:    3-4
+          message depth: 4, done at tick 10
+        step 3: keep
+          failed checks: none
+          casualties:    3-4
+          message depth: 4, done at tick 15
+        5 of 7 survived and agreed, with 26 messages
+
+        """,
+    }
+  })
+}
+
+test "a process that dies after its vote was counted discards the next step" with scenarios {
+  with_tool(() => {
+    // Step 2's reports reach rank 1 at tick 7, and rank 1 passes them on before it hears of rank 4.
+    crashes = "--crash 5:0 --crash 6:0 --crash 4:8"
+    output = run_command("-n 7 --steps 4 {crashes} --fail 0:3:mass {lockstep}").stdout
+    expect output.lines().filter(line => line.starts_with("step")) == [
+      "step 1: discard (2 new casualties)",
+      "step 2: keep",
+      "step 3: discard (1 failed check, 1 new casualty)",
+      "step 4: keep",
+    ]
+  })
+}
+
 test "a crash after the last vote is mentioned apart from the agreed list" with scenarios {
   with_tool(() => {
     expect run_command("-n 2 --steps 1 --crash 1:99 {lockstep}") == CommandResult {
