@@ -110,6 +110,21 @@ test "the seed decides the run" with scenarios {
   })
 }
 
+test "each delay's option, or its default, reaches the network" with scenarios {
+  (options, work, latency, notice_delay) =
+    each(("--work 3 --latency 7 --notice-delay 12", 3, 7, 12), ("", 50, 10, 100))
+
+  plan = Plan { size: 30, steps: 3, seed: 1, work, latency, notice_delay, random_crashes: 5 }
+  var trace = ""
+  simulation =
+    simulator.run(plan, (tick, happening) => trace.add("{story.line(tick, happening)}\n"))
+  stdout = trace + (report.agreed(simulation) else panic("25 survive"))
+  with_tool(() => {
+    expect run_command("-n 30 --random-crashes 5 --trace {options}".trim())
+      == CommandResult { stdout }
+  })
+}
+
 test "a run with no survivors exits with 1" with scenarios {
   with_tool(() => {
     stderr = "survivors: every process crashed, so nobody is left to agree\n"
