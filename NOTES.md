@@ -23,6 +23,10 @@
 - A message between living processes always arrives, though perhaps out of order. One that's in
   flight when its sender dies is lost half of the time.
 - Messages also carry the deaths that their sender knows of, so news may outrun a crash notice.
+- A step's message depth counts only its reports and its decision, and only those that a process
+  took in before it returned. The depth and the last tick cover processes that died after returning.
 - A process that has returned from the last step still answers messages and notices.
+- Each random crash picks any step, and falls within about the time that a vote takes from when the
+  first process begins that step.
 - `--random-crashes` never picks a rank that `--crash` names. A rank that's named twice dies at the
   earlier tick.

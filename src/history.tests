@@ -1,8 +1,9 @@
 // Records when everything happened in a run. The simulator doesn't say when a message is sent, so
 // this plays what it does say on a second cluster, and checks on the way that all of it is true.
+import random
 import ./cluster { Cluster, MessageId }
 import ./node { Message }
-import ./plan { Plan }
+import ./plan { Crash, Failure, Plan }
 import ./simulator { Simulation }
 import ./story { Fate, Happening, Parcel }
 import ./timeline { Tick }
@@ -111,4 +112,26 @@ fn Replay.carry(edit self, parcel: Parcel, fate: Fate) {
 // When a process began a step, if it did.
 pub fn Record.beginning(self, rank: Rank, step: Size) -> Tick? {
   if step == 1 { 0 } else { @returns.get((rank, step - 1))?.tick }
+}
+
+pub fn random_plan(seed: u32) -> Plan {
+  var rng = random.new(seed)
+  size = rng.between(1, 100)
+  steps = rng.between(1, 4)
+  failures = List.filled_by(rng.below(8), index => {
+    Failure { rank: rng.below(size), step: rng.between(1, steps), check: "check{index}" }
+  })
+
+  crashes = List.filled_by(rng.below(min(size, 6)), rank => Crash { rank, tick: rng.below(300) })
+  Plan {
+    size,
+    steps,
+    seed,
+    work: rng.between(1, 40),
+    latency: rng.between(1, 20),
+    notice_delay: rng.between(1, 100),
+    failures,
+    crashes,
+    random_crashes: rng.below(size - crashes.size + 1),
+  }
 }

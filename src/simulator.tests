@@ -1,3 +1,4 @@
+import ./history { random_plan }
 import ./oracle { expect_finished, expect_safe }
 import ./plan { Crash, Failure }
 
@@ -32,27 +33,7 @@ test "everyone may die" {
   expect run_checked(Plan { size: 9, steps: 2, random_crashes: 9 }).job.survivors().is_empty()
 }
 
-test "random runs keep every rule" (seed: u32) {
-  var rng = random.new(seed)
-  size = rng.between(1, 100)
-  steps = rng.between(1, 4)
-  failures = List.filled_by(rng.below(8), index => {
-    Failure { rank: rng.below(size), step: rng.between(1, steps), check: "check{index}" }
-  })
-
-  crashes = List.filled_by(rng.below(min(size, 6)), rank => Crash { rank, tick: rng.below(300) })
-  _ = run_checked(Plan {
-    size,
-    steps,
-    seed,
-    work: rng.between(1, 40),
-    latency: rng.between(1, 20),
-    notice_delay: rng.between(1, 100),
-    failures,
-    crashes,
-    random_crashes: rng.below(size - crashes.size + 1),
-  })
-}
+test "random runs keep every rule" (seed: u32) { _ = run_checked(random_plan(seed)) }
 
 test "with no crashes, the depth of each step is down the tree and back" {
   (size, depth) = each((1, 0), (2, 2), (3, 2), (4, 4), (100, 12), (1024, 20))

@@ -1,0 +1,52 @@
+// Compares the meter with a slow search for the longest chain among all the messages of a run.
+import ./history { History, Record, Trip, random_plan }
+import ./plan { Plan }
+
+// Its recipient was still in the step, and took in the step's decision or a report on it.
+fn is_link(trip: Trip, step: Size) -> Bool {
+  carried = trip.message.latest.step
+  is_about_step = carried == step or (trip.message.votes is not none and carried == step - 1)
+  is_about_step and trip.fate is :accepted and trip.recipient_finished < step
+}
+
+// The length of the longest of `chains` that had reached `rank` by a point in the run.
+fn longest_to(chains: [(Trip, Size)], rank: Rank, order: Size) -> Size {
+  arrived = chains.filter_map(((last, length)) => {
+    if last.message.recipient == rank and last.end.order <= order { length } else { none }
+  })
+
+  arrived.max() else 0
+}
+
+fn slow_depth(run: Record, step: Size) -> Size? {
+  var chains = List<(Trip, Size)>()
+  for trip in run.trips.filter(trip => is_link(trip, step)) {
+    chains.push((trip, longest_to(chains, trip.message.sender, trip.start.order) + 1))
+  }
+
+  depths = run.returns.filter_map(((rank, finished), instant) => {
+    if finished == step { longest_to(chains, rank, instant.order) } else { none }
+  })
+
+  depths.max()
+}
+
+fn expect_true_depths(plan: Plan) {
+  run = History.of(plan)
+  for step in 1..=plan.steps {
+    expect run.simulation.costs.get(step)?.depth == slow_depth(run.record, step)
+  }
+}
+
+test "each step's depth is its longest chain of messages" (seed: u32) {
+  expect_true_depths(random_plan(seed))
+}
+
+test "messages that are ignored, lost or too late add nothing to the depth" {
+  // Quick notices overtake slow messages, and in a small job one wrong link changes the depth.
+  (size, random_crashes) = each((4, 2), (7, 3), (15, 8))
+  notice_delay = each(2, 30)
+  for seed in 0..150 {
+    expect_true_depths(Plan { size, steps: 3, seed, latency: 10, notice_delay, random_crashes })
+  }
+}
