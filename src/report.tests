@@ -1,0 +1,90 @@
+// Compares the summary with one that's worked out from what happened in the run.
+import ./history { History, random_plan }
+import ./plan { Plan }
+
+// Reads back a list such as "0 2-4".
+fn read_ranks(text: Str) -> List<Int> {
+  var ranks = List<Int>()
+  if text == "none" { return ranks }
+  for run in text.words() {
+    ends = run.split('-').map(end => end.to_int() else panic("{run} isn't a range"))
+    for rank in ends[0]..=ends[ends.size - 1] { ranks.push(rank) }
+  }
+
+  ranks
+}
+
+fn after(line: Str, label: Str) -> Str {
+  line.strip_prefix(label) else panic("{line} doesn't begin with {label}")
+}
+
+fn expected_verdict(checks: Int, casualties: Int) -> Text {
+  failed = if checks == 1 { "1 failed check" } else { "{checks} failed checks" }
+  lost = if casualties == 1 { "1 new casualty" } else { "{casualties} new casualties" }
+  match (checks, casualties) {
+    (0, 0) => "keep"
+    (_, 0) => "discard ({failed})"
+    (0, _) => "discard ({lost})"
+    else => "discard ({failed}, {lost})"
+  }
+}
+
+fn expect_true_summary(plan: Plan) {
+  History { simulation, record } = History.of(plan)
+  everyone = List.filled_by(plan.size, rank => Int(rank))
+  survivors = everyone.filter(rank => not record.crashes.has(rank))
+  summary = agreed(simulation)
+  expect (summary is none) == survivors.is_empty()
+
+  lines = (summary else return).lines()
+  var listed = List<Int>()
+  for index, decision in simulation.job.returned[survivors[survivors.size - 1]] {
+    step = index + 1
+    block = lines[4 * index..]
+    casualties = everyone.filter(rank => decision.casualties.has(rank))
+    checks = decision.failed.keys().sorted()
+    new_count = casualties.count(rank => not listed.has(rank))
+    expect block[0] == "step {step}: {expected_verdict(checks.size, new_count)}"
+    expect after(block[1], "  failed checks: ")
+      == if checks.is_empty() { "none" } else { checks.join(" ") }
+    expect read_ranks(after(block[2], "  casualties:    ")) == casualties
+
+    end = everyone.filter_map(rank => record.returns.get((rank, step))?.tick).max() else 0
+    expect block[3] == "  message depth: {simulation.costs[step].depth}, done at tick {end}"
+
+    // Keeping a step is safe: all that were still in the job voted, and none failed a check.
+    if block[0].ends_with("keep") {
+      expect everyone.all(rank => listed.has(rank) or record.votes.has((rank, step)))
+      expect plan.failures.all(failure => failure.step != step or listed.has(failure.rank))
+    }
+
+    listed = casualties
+  }
+
+  ending = lines[4 * plan.steps..]
+  messages = record.trips.size.with_noun("message", "messages")
+  expect ending[0] == "{survivors.size} of {plan.size} survived and agreed, with {messages}"
+
+  late = everyone.filter(rank => record.crashes.has(rank) and not listed.has(rank))
+  expect late.all(rank => record.votes.has((rank, plan.steps)))
+  expect ending.size == if late.is_empty() { 1 } else { 2 }
+  if ending.get(1) is some(line) {
+    expect read_ranks(after(line, "crashed after voting in the last step, and not listed: "))
+      == late
+  }
+}
+
+test "the summary says what happened" (seed: u32) { expect_true_summary(random_plan(seed)) }
+
+test "the summary says what happened when kept and discarded steps are mixed" {
+  for seed in 0..100 {
+    expect_true_summary(Plan {
+      size: 9,
+      steps: 8,
+      seed,
+      latency: 3,
+      notice_delay: 5,
+      random_crashes: 4,
+    })
+  }
+}
