@@ -16,16 +16,19 @@ pub type Cluster {
   pub readonly in_flight: Map<MessageId, Message> = Map(),
   pub readonly sent_count: Size = 0,
 
+  // For each rank, how many times it has voted, which is the last step that it voted in.
+  pub readonly votes_cast: List<Size>,
+
   // For each rank, the decisions that it has returned to the climate model, from step 1 on.
   pub readonly returned: List<List<Frozen<Decision>>>,
 
   // What the latest root to decide had returned by then.
   chosen: ProofOnly<List<Frozen<Decision>>> = proof_only([]),
 }
-  claim @returned.size == @nodes.size
+  claim @returned.size == @nodes.size and @votes_cast.size == @nodes.size
   claim every rank, process in @nodes { process.rank == rank and process.size == @nodes.size }
   claim every decisions in @returned {
-    every decision in decisions { is_right(decision, @failures, @nodes.size, @crashed) }
+    every decision in decisions { is_right(decision, @failures, @votes_cast, @crashed) }
   }
 
   // Each process keeps the last decision that it returned, and no survivor lacks an earlier one.
@@ -43,15 +46,17 @@ pub type Cluster {
     }
   }
 
-  // Nothing meets these claims by forgetting a failure, killing a process or taking a result back.
+  // Nothing meets these claims by forgetting a failure, making up a vote, killing a process or
+  // taking a result back.
+  claim every method except [vote] { identical(@votes_cast, old @votes_cast) }
   claim every method { identical(@failures, old @failures) }
   claim every method except [crash] { identical(@crashed, old @crashed) }
   claim every method { only_grew(old @returned, @returned) }
 
   // The rest are what the proof needs to hold along the way.
-  claim every process in @nodes { node_is_truthful(process, @failures, @crashed) }
+  claim every process in @nodes { node_is_truthful(process, @failures, @votes_cast, @crashed) }
   claim every _, message in @in_flight {
-    message_is_truthful(message, @failures, @nodes.size, @crashed)
+    message_is_truthful(message, @failures, @votes_cast, @crashed)
   }
   claim every process in @nodes { node_keeps_pace(process, @nodes, @crashed) }
   claim every _, message in @in_flight { message_keeps_pace(message, @nodes, @crashed) }
@@ -59,13 +64,21 @@ pub type Cluster {
   claim reporters_are_held(@nodes, @in_flight, @crashed)
   claim follows_the_chosen(@chosen, @returned, @nodes, @in_flight, @crashed)
 
-// Only the dead are listed, only checks that failed in the step are flagged, and every one of those
-// is flagged unless its process is listed. So a survivor's always is.
-spec fn is_right(decision: Decision, failures: [Failure], size: Int, crashed: BitSet) -> Bool {
+// Only the dead are listed, and everyone else voted in the step. Only checks that failed in a vote
+// are flagged, and every one is flagged unless its process is listed. So a survivor's always is.
+spec fn is_right(
+  decision: Decision,
+  failures: [Failure],
+  votes_cast: [Size],
+  crashed: BitSet,
+) -> Bool {
   is_within(decision.casualties, crashed)
-    and invents_nothing(decision.failed, failures, decision.step)
+    and (every rank, count in votes_cast {
+      count >= decision.step or decision.casualties.has(rank)
+    })
+    and invents_nothing(decision.failed, failures, votes_cast, decision.step)
     and every failure in failures {
-      if failure.step == decision.step and decision.step > 0 and failure.rank < size {
+      if failure.step == decision.step and decision.step > 0 and failure.rank < votes_cast.size {
         decision.failed.has(failure.check) or decision.casualties.has(failure.rank)
       }
     }
@@ -77,9 +90,20 @@ spec fn is_within(ranks: BitSet, others: BitSet) -> Bool {
   }
 }
 
-spec fn invents_nothing(failed: Checks, failures: [Failure], step: Int) -> Bool {
+// Each of the checks was failed in the step by a process that lived to vote in it.
+spec fn invents_nothing(
+  failed: Checks,
+  failures: [Failure],
+  votes_cast: [Size],
+  step: Int,
+) -> Bool {
   every check in failed {
-    any failure in failures { failure.step == step and failure.check == check }
+    any failure in failures {
+      failure.step == step
+        and failure.check == check
+        and failure.rank < votes_cast.size
+        and votes_cast[failure.rank] >= step
+    }
   }
 }
 
@@ -104,6 +128,24 @@ pub proof fn survivors_are_heard(job: Cluster, failure: Failure, rank: Rank) {
   claim job.returned[rank][failure.step - 1].failed.has(failure.check)
 }
 
+// Each process either voted in a step or is on that step's list.
+pub proof fn voted_or_listed(job: Cluster, rank: Rank, index: Size, other: Rank) {
+  require rank < job.returned.size and index < job.returned[rank].size and other < job.nodes.size
+  claim job.votes_cast[other] > index or job.returned[rank][index].casualties.has(other)
+}
+
+// A check is only flagged if a process that failed it in that step got to vote.
+pub proof fn flags_were_voted(job: Cluster, rank: Rank, index: Size, check: Text) {
+  require rank < job.returned.size and index < job.returned[rank].size
+  require job.returned[rank][index].failed.has(check)
+  claim any failure in job.failures {
+    failure.check == check
+      and failure.step == index + 1
+      and failure.rank < job.nodes.size
+      and job.votes_cast[failure.rank] > index
+  }
+}
+
 // If a process has returned a decision that a survivor still lacks, it still holds that decision.
 pub proof fn decisions_are_kept(job: Cluster, holder: Rank, asker: Rank, index: Size) {
   require holder < job.returned.size and job.is_alive(asker)
@@ -113,11 +155,14 @@ pub proof fn decisions_are_kept(job: Cluster, holder: Rank, asker: Rank, index: 
 
 pub fn Cluster.new(size: Size, take failures: List<Failure>) -> Cluster {
   claim result.nodes.size == size and identical(result.failures, old failures)
-  claim every rank in 0..size { not result.crashed.has(rank) }
+  claim every rank in 0..size {
+    not result.crashed.has(rank) and result.votes_cast[rank] == 0
+  }
 
   Cluster {
     nodes: List.filled_by(size, rank => Node(rank, size)),
     failures,
+    votes_cast: List.filled(size, Size(0)),
     returned: List.filled_by(size, _ => List<Frozen<Decision>>()),
   }
 }
@@ -131,14 +176,21 @@ pub fn Cluster.survivors(self) -> List<Rank> { @crashed.complement(@nodes.size).
 // A process votes on its next step. Like `notify` and `deliver`, returns the messages that it sent.
 pub fn Cluster.vote(edit self, rank: Rank) -> List<MessageId> {
   require @is_alive(rank) and not @nodes[rank].has_voted
+  claim @votes_cast == (old @votes_cast).with_item_at(rank, old @votes_cast[rank] + 1)
 
   failed = failed_checks(@failures, rank, @nodes[rank].latest.step + 1)
   @nodes[rank].vote(failed)
+  @votes_cast[rank] += 1
   @act(rank)
 }
 
 fn failed_checks(failures: [Failure], rank: Rank, step: Int) -> Checks {
-  claim invents_nothing(result, failures, step)
+  claim every check in result {
+    any failure in failures {
+      failure.rank == rank and failure.step == step and failure.check == check
+    }
+  }
+
   claim every failure in failures {
     if failure.rank == rank and failure.step == step { result.has(failure.check) }
   }

@@ -56,6 +56,7 @@ fn Replay.follow(edit self, tick: Tick, happening: Happening) {
       expect step == @job.returned[rank].size + 1
       @record.votes[(rank, step)] = tick
       @start(@job.vote(rank))
+      expect @job.votes_cast[rank] == step
     }
     :crashed(rank) => {
       expect @job.is_alive(rank)

@@ -21,7 +21,12 @@ pub fn expect_safe(job: Cluster, failures: [Failure]) {
     }
 
     in_step = failures.filter(failure => failure.step == decision.step)
-    expect decision.failed.all(check => in_step.any(failure => failure.check == check))
+    voted = in_step.filter(failure => job.votes_cast[failure.rank] >= decision.step)
+    expect decision.failed.all(check => voted.any(failure => failure.check == check))
+    for rank, count in job.votes_cast {
+      expect count >= decision.step or decision.casualties.has(rank)
+    }
+
     for failure in in_step {
       expect decision.failed.has(failure.check) or decision.casualties.has(failure.rank)
     }
