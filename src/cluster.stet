@@ -30,6 +30,7 @@ pub type Cluster {
   claim every decisions in @returned {
     every decision in decisions { is_right(decision, @failures, @votes_cast, @crashed) }
   }
+  claim every decisions in @returned { keeps_casualties(decisions) }
 
   // Each process keeps the last decision that it returned, and no survivor lacks an earlier one.
   claim every rank, decisions in @returned {
@@ -62,6 +63,7 @@ pub type Cluster {
   claim every _, message in @in_flight { message_keeps_pace(message, @nodes, @crashed) }
   claim none_outruns_an_ancestor(@nodes, @crashed)
   claim reporters_are_held(@nodes, @in_flight, @crashed)
+  claim keeps_casualties(@chosen)
   claim follows_the_chosen(@chosen, @returned, @nodes, @in_flight, @crashed)
 
 // Only the dead are listed, and everyone else voted in the step. Only checks that failed in a vote
@@ -82,6 +84,15 @@ spec fn is_right(
         decision.failed.has(failure.check) or decision.casualties.has(failure.rank)
       }
     }
+}
+
+// A casualty stays on the list in all later steps.
+spec fn keeps_casualties(decisions: [Frozen<Decision>]) -> Bool {
+  every later in 0..decisions.size {
+    every earlier in 0..later {
+      is_within(decisions[earlier].casualties, decisions[later].casualties)
+    }
+  }
 }
 
 spec fn is_within(ranks: BitSet, others: BitSet) -> Bool {
@@ -239,6 +250,7 @@ fn Cluster.act(edit self, rank: Rank) -> List<MessageId> {
 
   spec finished = @nodes[rank].latest.step
   spec earlier = @nodes
+  proof none_outruns_a_ready_root(@nodes, @in_flight, @crashed, rank)
   outgoing = @nodes[rank].act()
   record_return(edit @returned[rank], @nodes[rank].latest)
   proof acting_keeps_holds(earlier, @nodes, @in_flight, @crashed, rank)

@@ -171,6 +171,29 @@ proof fn sending_keeps_holds(
   }
 }
 
+// When a root has every report, no survivor has a decision on that step, or would accept one.
+proof fn none_outruns_a_ready_root(
+  nodes: [Node],
+  in_flight: Map<MessageId, Message>,
+  crashed: BitSet,
+  root: Size,
+) {
+  require root < nodes.size and nodes[root].size == nodes.size and not crashed.has(root)
+  require is_within(nodes[root].dead, crashed)
+  require links_are_sound(nodes, in_flight, crashed)
+    and reporters_are_held(nodes, in_flight, crashed)
+  claim if nodes[root].has_heard_all_under(0) {
+    (every rank in 0..nodes.size {
+      crashed.has(rank) or nodes[rank].latest.step <= nodes[root].latest.step
+    })
+      and every _, message in in_flight {
+        if would_accept(nodes, message) and not crashed.has(message.recipient) {
+          message.latest.step <= nodes[root].latest.step
+        }
+      }
+  }
+}
+
 // Only a root decides, and a root isn't in a subtree that a living process leads.
 proof fn acting_keeps_holds(
   earlier: [Node],

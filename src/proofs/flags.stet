@@ -30,6 +30,7 @@ spec fn node_is_truthful(
   step = process.latest.step + 1
   process.rank < votes_cast.size
     and votes_cast[process.rank] == (if process.has_voted { step } else { step - 1 })
+    and is_within(process.latest.casualties, process.dead)
     and is_within(process.dead, crashed)
     and is_right(process.latest, failures, votes_cast, crashed)
     and invents_nothing(process.failed, failures, votes_cast, step)
@@ -52,6 +53,7 @@ spec fn message_is_truthful(
   step = message.latest.step + 1
   message.sender < votes_cast.size
     and message.recipient < votes_cast.size
+    and is_within(message.latest.casualties, message.dead)
     and is_within(message.dead, crashed)
     and is_right(message.latest, failures, votes_cast, crashed)
     and if message.votes is some(votes) {
