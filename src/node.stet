@@ -50,6 +50,40 @@ pub spec fn Node.has_heard_all_under(self, top: Int) -> Bool {
   }
 }
 
+// Its own vote is in, and so is a report from each of its children.
+pub spec fn Node.has_all_votes(self) -> Bool {
+  @has_voted and every child in 0..@size {
+    if leads(@dead, @rank, child) and not @dead.has(child) { @heard.has(child) }
+  }
+}
+
+// It's sitting on nothing: its neighbors have been told of `latest`, and its parent of any full
+// tally.
+pub spec fn Node.is_settled(self) -> Bool {
+  (every other in 0..@size {
+    if @latest.step > 0 and are_linked(@dead, @rank, other) and not @dead.has(other) {
+      @informed.has(other)
+    }
+  })
+    and if @has_all_votes() {
+      @reported_to is some(above) and leads(@dead, above, @rank) and not @dead.has(above)
+    }
+}
+
+// Since `before`, it has only marked a neighbor as informed or reported to if `sent` bears that
+// out.
+pub spec fn Node.has_really_sent(self, before: Node, sent: [Message]) -> Bool {
+  is_same_step = @latest.step == before.latest.step
+  (every other in @informed {
+    (is_same_step and before.informed.has(other))
+      or any message in sent { message.recipient == other }
+  })
+    and if @reported_to is some(above) {
+      (is_same_step and before.reported_to == above)
+        or any message in sent { message.recipient == above and message.votes is not none }
+    }
+}
+
 // The message goes to a neighbor, and tells the truth. If it's a report, it's a complete one.
 pub spec fn Node.may_send(self, message: Message) -> Bool {
   message.sender == @rank
@@ -143,6 +177,8 @@ pub fn Node.act(edit self) -> List<Message> {
     every message in result { @may_send(message) }
   }
 
+  claim @is_settled() and @has_really_sent(old self, result)
+
   parent = tree.parent(@rank, @dead)
   children = tree.children(@rank, @size, @dead)
   has_all_votes = @has_voted and children.all(child => @heard.has(child))
@@ -160,7 +196,10 @@ pub fn Node.act(edit self) -> List<Message> {
   }
 
   spec settled = self
-  for child in children {
+  for index, child in children {
+    invariant @has_really_sent(old self, outgoing)
+    invariant every other in settled.informed { @informed.has(other) }
+    invariant every other in children[..index] { @latest.step == 0 or @informed.has(other) }
     invariant identical(self, Node { ..settled, informed: @informed })
     invariant if @rank < @size {
       every message in outgoing { settled.may_send(message) }

@@ -67,7 +67,14 @@ pub fn parent(rank: Rank, dead: BitSet) -> Rank? {
 
 // Returns the living processes whose parent is `rank`, in a job of `size` processes.
 pub fn children(rank: Rank, size: Size, dead: BitSet) -> List<Rank> {
-  claim every child in result { child < size and leads(dead, rank, child) }
+  claim every child in result {
+    child < size and leads(dead, rank, child) and not dead.has(child)
+  }
+
+  claim every child in 0..size {
+    if leads(dead, rank, child) and not dead.has(child) { result.has(child) }
+  }
+
   claim covers(result, if is_lowest(dead, rank) { 0 } else { rank }, rank, size, dead)
 
   is_root = parent(rank, dead) is none

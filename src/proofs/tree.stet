@@ -24,6 +24,11 @@ pub proof fn all_are_under_zero(rank: Int) {
   if rank > 0 { all_are_under_zero((rank - 1) / 2) }
 }
 
+pub proof fn one_living_leader(dead: BitSet, a: Int, b: Int, child: Int) {
+  about leads(dead, a, child), leads(dead, b, child)
+  claim if leads(dead, a, child) and leads(dead, b, child) { a == b or dead.has(a) or dead.has(b) }
+}
+
 proof fn next_ancestor(rank: Int, ancestor: Int) {
   require ancestor > 0 and is_under(rank, ancestor)
   claim is_under(rank, (ancestor - 1) / 2)
