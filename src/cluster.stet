@@ -1,6 +1,6 @@
 // All the processes of a job, and the messages between them. Each public method is one thing that
 // can happen. The caller chooses their order, so there's no time here.
-part proofs/flags, proofs/pace, proofs/agreement
+part proofs/flags, proofs/pace, proofs/agreement, proofs/progress
 
 import bitset { BitSet }
 import ./node { Checks, Decision, Message, Node }
@@ -54,7 +54,13 @@ pub type Cluster {
   claim every method except [crash] { identical(@crashed, old @crashed) }
   claim every method { only_grew(old @returned, @returned) }
 
+  // A job stays on track unless a living process's message is lost. `act` and `send` run midway.
+  claim every method except [lose, act, send] {
+    if (old self).is_on_track() { @is_on_track() }
+  }
+
   // The rest are what the proof needs to hold along the way.
+  claim every id, _ in @in_flight { id < @sent_count }
   claim every process in @nodes { node_is_truthful(process, @failures, @votes_cast, @crashed) }
   claim every _, message in @in_flight {
     message_is_truthful(message, @failures, @votes_cast, @crashed)
@@ -125,6 +131,34 @@ spec fn only_grew(earlier: [List<Frozen<Decision>>], now: [List<Frozen<Decision>
   }
 }
 
+// No process is sitting on a message, and none that a survivor sent another has gone missing.
+pub spec fn Cluster.is_on_track(self) -> Bool {
+  (every process in @nodes { process.is_settled() })
+    and all_keep_their_word(@nodes, @in_flight, @crashed)
+}
+
+// Each survivor has cast any vote that it owes on the first `steps` steps, knows of every crash,
+// and has got every message that another survivor sent it.
+pub spec fn Cluster.has_nothing_due(self, steps: Int) -> Bool {
+  (every rank, process in @nodes {
+    if not @crashed.has(rank) {
+      (process.has_voted or process.latest.step >= steps) and is_within(@crashed, process.dead)
+    }
+  })
+    and every _, message in @in_flight {
+      @crashed.has(message.sender) or @crashed.has(message.recipient)
+    }
+}
+
+// A job never gets stuck: by the time that nothing is due, every survivor has returned from every
+// step.
+pub proof fn survivors_return(job: Cluster, steps: Size, rank: Rank) {
+  require job.is_on_track() and job.has_nothing_due(steps) and job.is_alive(rank)
+  claim job.returned[rank].size >= steps
+
+  none_is_stuck(job, steps, rank)
+}
+
 // Any two survivors that have returned from a step returned the same flags and casualties.
 pub proof fn survivors_agree(job: Cluster, a: Rank, b: Rank, index: Size) {
   require job.is_alive(a) and index < job.returned[a].size
@@ -166,6 +200,7 @@ pub proof fn decisions_are_kept(job: Cluster, holder: Rank, asker: Rank, index: 
 
 pub fn Cluster.new(size: Size, take failures: List<Failure>) -> Cluster {
   claim result.nodes.size == size and identical(result.failures, old failures)
+  claim result.is_on_track()
   claim every rank in 0..size {
     not result.crashed.has(rank) and result.votes_cast[rank] == 0
   }
@@ -236,17 +271,41 @@ pub fn Cluster.deliver(edit self, id: MessageId) -> List<MessageId> {
   message = @in_flight.swap_remove(id) else panic("message {id} isn't in flight")
   rank = message.recipient
   if not @is_alive(rank) { return [] }
+
+  // A survivor voted in any step that's been decided, so it never skips one.
+  prove message.latest.step <= @votes_cast[rank]
+  prove node_is_truthful(@nodes[rank], @failures, @votes_cast, @crashed)
+  prove message_is_truthful(message, @failures, @votes_cast, @crashed)
   @nodes[rank].receive(message)
+  prove node_is_truthful(@nodes[rank], @failures, @votes_cast, @crashed)
   proof receiving_keeps_holds(earlier_nodes, @nodes, earlier_flight, @in_flight, @crashed, id)
+  proof receiving_keeps_words(
+    earlier_nodes, @nodes, earlier_flight, @in_flight, @crashed, id, message,
+  )
   record_return(edit @returned[rank], @nodes[rank].latest)
+  prove starts(@returned[rank], @chosen)
+  prove keeps_casualties(@returned[rank])
   @act(rank)
 }
 
 // A message never arrives. Survivors only finish if this is kept to messages from the dead.
-pub fn Cluster.lose(edit self, id: MessageId) { @in_flight.swap_remove(id) }
+pub fn Cluster.lose(edit self, id: MessageId) {
+  claim if (old self).is_on_track()
+      and (old @in_flight).get(id) is some(message)
+      and @crashed.has(message.sender) {
+    @is_on_track()
+  }
+
+  @in_flight.swap_remove(id)
+}
 
 fn Cluster.act(edit self, rank: Rank) -> List<MessageId> {
   proved require @is_alive(rank)
+  claim @nodes[rank].is_settled()
+    and identical(@nodes, (old @nodes).with_item_at(rank, @nodes[rank]))
+  claim if all_keep_their_word(old @nodes, old @in_flight, @crashed) {
+    all_keep_their_word(@nodes, @in_flight, @crashed)
+  }
 
   spec finished = @nodes[rank].latest.step
   spec earlier = @nodes
@@ -256,13 +315,28 @@ fn Cluster.act(edit self, rank: Rank) -> List<MessageId> {
   proof acting_keeps_holds(earlier, @nodes, @in_flight, @crashed, rank)
   @chosen = proof_only(if @nodes[rank].latest.step > finished { @returned[rank] } else { @chosen })
   var sent = List<MessageId>()
-  for message in outgoing { sent.push(@send(message)) }
+  spec earlier_flight = @in_flight
+  for index, message in outgoing {
+    invariant every id, other in earlier_flight { identical(@in_flight.get(id), some(other)) }
+    invariant sent.size == index
+    invariant every at in 0..index { identical(@in_flight.get(sent[at]), some(outgoing[at])) }
+
+    sent.push(@send(message))
+  }
+
+  proof acting_keeps_words(
+    earlier, @nodes, earlier_flight, @in_flight, @crashed, rank, outgoing, sent,
+  )
   sent
 }
 
 fn Cluster.send(edit self, message: Message) -> MessageId {
   proved require @is_alive(message.sender) and @nodes[message.sender].may_send(message)
   claim identical(@nodes, old @nodes) and identical(@returned, old @returned)
+  claim not (old @in_flight).has(result) and identical(@in_flight.get(result), some(message))
+  claim every id: MessageId {
+    id == result or identical(@in_flight.get(id), (old @in_flight).get(id))
+  }
 
   id = @sent_count
   spec earlier = @in_flight

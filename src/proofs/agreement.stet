@@ -56,6 +56,11 @@ spec fn reporters_are_held(
     }
 }
 
+spec fn starts(decisions: [Frozen<Decision>], chosen: [Frozen<Decision>]) -> Bool {
+  decisions.size <= chosen.size
+    and every index, decision in decisions { identical(decision, chosen[index]) }
+}
+
 // The living have returned only chosen decisions, and would adopt no others.
 spec fn follows_the_chosen(
   chosen: [Frozen<Decision>],
@@ -65,10 +70,7 @@ spec fn follows_the_chosen(
   crashed: BitSet,
 ) -> Bool {
   (every rank, decisions in returned {
-    if not crashed.has(rank) {
-      decisions.size <= chosen.size
-        and every index, decision in decisions { identical(decision, chosen[index]) }
-    }
+    if not crashed.has(rank) { starts(decisions, chosen) }
   })
     and every _, message in in_flight {
       step = message.latest.step

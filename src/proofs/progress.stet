@@ -1,0 +1,199 @@
+// Why no survivor is left waiting: whatever a living process thinks that it has told a living
+// neighbor has either been taken in or is still in flight.
+part of cluster
+
+// `process` has finished `step`. For a report, it has also counted `sender`'s, or no longer needs
+// it.
+spec fn has_taken_in(process: Node, sender: Int, step: Int, is_report: Bool) -> Bool {
+  process.latest.step > step
+    or (process.latest.step == step and (not is_report or process.heard.has(sender)))
+}
+
+spec fn is_coming(
+  sender: Size,
+  recipient: Size,
+  step: Size,
+  is_report: Bool,
+  nodes: [Node],
+  in_flight: Map<MessageId, Message>,
+  crashed: BitSet,
+) -> Bool {
+  recipient >= nodes.size
+    or crashed.has(sender)
+    or crashed.has(recipient)
+    or has_taken_in(nodes[recipient], sender, step, is_report)
+    or any _, message in in_flight {
+      message.sender == sender
+        and message.recipient == recipient
+        and message.latest.step == step
+        and (not is_report or message.votes is not none)
+    }
+}
+
+spec fn keeps_its_word(
+  process: Node,
+  nodes: [Node],
+  in_flight: Map<MessageId, Message>,
+  crashed: BitSet,
+) -> Bool {
+  step = process.latest.step
+  (every other in process.informed {
+    is_coming(process.rank, other, step, false, nodes, in_flight, crashed)
+  })
+    and if process.reported_to is some(above) {
+      is_coming(process.rank, above, step, true, nodes, in_flight, crashed)
+    }
+}
+
+spec fn all_keep_their_word(
+  nodes: [Node],
+  in_flight: Map<MessageId, Message>,
+  crashed: BitSet,
+) -> Bool {
+  opaque
+  every process in nodes { keeps_its_word(process, nodes, in_flight, crashed) }
+}
+
+// A process only moves on, and until it does, it forgets no report.
+spec fn has_moved_on(earlier: Node, now: Node) -> Bool {
+  now.rank == earlier.rank
+    and now.latest.step >= earlier.latest.step
+    and (now.latest.step > earlier.latest.step
+      or every child in earlier.heard { now.heard.has(child) })
+}
+
+spec fn is_still_coming(
+  earlier: [Node],
+  now: [Node],
+  earlier_flight: Map<MessageId, Message>,
+  in_flight: Map<MessageId, Message>,
+  crashed: BitSet,
+) -> Bool {
+  every sender in earlier {
+    every recipient: Rank {
+      every is_report: Bool {
+        step = sender.latest.step
+        if is_coming(sender.rank, recipient, step, is_report, earlier, earlier_flight, crashed) {
+          is_coming(sender.rank, recipient, step, is_report, now, in_flight, crashed)
+        }
+      }
+    }
+  }
+}
+
+// A survivor's message only leaves the network by being taken in.
+proof fn receiving_keeps_words(
+  earlier: [Node],
+  now: [Node],
+  earlier_flight: Map<MessageId, Message>,
+  in_flight: Map<MessageId, Message>,
+  crashed: BitSet,
+  id: MessageId,
+  message: Message,
+) {
+  spec rank = message.recipient
+
+  require identical(earlier_flight.get(id), some(message))
+  require every other, kept in earlier_flight {
+    other == id or identical(in_flight.get(other), some(kept))
+  }
+
+  require rank < earlier.size and now.size == earlier.size
+  require identical(now, earlier.with_item_at(rank, now[rank]))
+    and has_moved_on(earlier[rank], now[rank])
+  require crashed.has(message.sender)
+    or has_taken_in(now[rank], message.sender, message.latest.step, message.votes is not none)
+
+  // It has marked nobody but the sender, who needs no telling.
+  spec is_same_step = now[rank].latest.step == earlier[rank].latest.step
+
+  require every other in now[rank].informed {
+    (is_same_step and earlier[rank].informed.has(other))
+      or (other < now.size and now[other].latest.step >= now[rank].latest.step)
+  }
+
+  require now[rank].reported_to is none
+    or (is_same_step and now[rank].reported_to == earlier[rank].reported_to)
+
+  claim if all_keep_their_word(earlier, earlier_flight, crashed) {
+    all_keep_their_word(now, in_flight, crashed)
+  }
+
+  prove is_still_coming(earlier, now, earlier_flight, in_flight, crashed)
+}
+
+// What was coming still is, and what the process has just marked as sent is in flight.
+proof fn acting_keeps_words(
+  earlier: [Node],
+  now: [Node],
+  earlier_flight: Map<MessageId, Message>,
+  in_flight: Map<MessageId, Message>,
+  crashed: BitSet,
+  rank: Size,
+  outgoing: [Message],
+  ids: [MessageId],
+) {
+  require every id, kept in earlier_flight { identical(in_flight.get(id), some(kept)) }
+  require rank < earlier.size and now.size == earlier.size
+  require identical(now, earlier.with_item_at(rank, now[rank]))
+    and has_moved_on(earlier[rank], now[rank])
+  require now[rank].has_really_sent(earlier[rank], outgoing) and ids.size == outgoing.size
+  require every index, message in outgoing {
+    identical(in_flight.get(ids[index]), some(message))
+      and message.sender == now[rank].rank
+      and message.latest.step == now[rank].latest.step
+  }
+
+  claim if all_keep_their_word(earlier, earlier_flight, crashed) {
+    all_keep_their_word(now, in_flight, crashed)
+  }
+
+  prove is_still_coming(earlier, now, earlier_flight, in_flight, crashed)
+}
+
+// Once the network is quiet, neighbors have finished the same steps.
+proof fn neighbors_are_level(job: Cluster, steps: Int, leader: Rank, child: Rank) {
+  require job.is_on_track() and job.has_nothing_due(steps)
+  require job.is_alive(leader) and job.is_alive(child) and leads(job.crashed, leader, child)
+  claim job.nodes[leader].latest.step == job.nodes[child].latest.step
+
+  prove are_linked(job.nodes[leader].dead, leader, child)
+  prove are_linked(job.nodes[child].dead, child, leader)
+  prove keeps_its_word(job.nodes[leader], job.nodes, job.in_flight, job.crashed)
+  prove keeps_its_word(job.nodes[child], job.nodes, job.in_flight, job.crashed)
+}
+
+// From the leaves up, a survivor that's still in a step would have all of its children's reports.
+proof fn stuck_has_all_votes(job: Cluster, steps: Int, rank: Rank) {
+  require job.is_on_track() and job.has_nothing_due(steps)
+  require job.is_alive(rank) and job.nodes[rank].latest.step < steps
+  claim job.nodes[rank].has_all_votes()
+  decreases job.nodes.size - rank
+
+  prove every child in 0..job.nodes.size {
+    if leads(job.nodes[rank].dead, rank, child) and not job.nodes[rank].dead.has(child) {
+      job.nodes[rank].heard.has(child)
+    }
+  } by {
+    neighbors_are_level(job, steps, rank, child)
+    stuck_has_all_votes(job, steps, child)
+    prove leads(job.nodes[child].dead, rank, child)
+    prove job.nodes[child].reported_to == rank
+    prove keeps_its_word(job.nodes[child], job.nodes, job.in_flight, job.crashed)
+  }
+}
+
+// So it would have reported to a lower survivor that's stuck too, and there can't always be one.
+proof fn none_is_stuck(job: Cluster, steps: Int, rank: Rank) {
+  require job.is_on_track() and job.has_nothing_due(steps) and job.is_alive(rank)
+  claim job.nodes[rank].latest.step >= steps
+  decreases rank
+
+  if job.nodes[rank].latest.step < steps {
+    stuck_has_all_votes(job, steps, rank)
+    if job.nodes[rank].reported_to is some(above) {
+      neighbors_are_level(job, steps, above, rank)
+      none_is_stuck(job, steps, above)
+    }
+  }
+}
