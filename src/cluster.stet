@@ -159,6 +159,19 @@ pub proof fn survivors_return(job: Cluster, steps: Size, rank: Rank) {
   none_is_stuck(job, steps, rank)
 }
 
+// Since `before`, only `rank` has changed. It has forgotten no death, nor its vote unless it has
+// finished that step. All that's newly in flight is in `sent`.
+pub spec fn Cluster.has_only_moved(self, before: Cluster, rank: Rank, sent: [MessageId]) -> Bool {
+  rank < before.nodes.size
+    and @nodes.size == before.nodes.size
+    and identical(@nodes, before.nodes.with_item_at(rank, @nodes[rank]))
+    and is_within(before.nodes[rank].dead, @nodes[rank].dead)
+    and (@nodes[rank].latest.step > before.nodes[rank].latest.step
+      or (@nodes[rank].latest.step == before.nodes[rank].latest.step
+        and @nodes[rank].has_voted >= before.nodes[rank].has_voted))
+    and every id, _ in @in_flight { before.in_flight.has(id) or sent.has(id) }
+}
+
 // Any two survivors that have returned from a step returned the same flags and casualties.
 pub proof fn survivors_agree(job: Cluster, a: Rank, b: Rank, index: Size) {
   require job.is_alive(a) and index < job.returned[a].size
@@ -200,10 +213,9 @@ pub proof fn decisions_are_kept(job: Cluster, holder: Rank, asker: Rank, index: 
 
 pub fn Cluster.new(size: Size, take failures: List<Failure>) -> Cluster {
   claim result.nodes.size == size and identical(result.failures, old failures)
-  claim result.is_on_track()
-  claim every rank in 0..size {
-    not result.crashed.has(rank) and result.votes_cast[rank] == 0
-  }
+  claim result.is_on_track() and result.in_flight.is_empty()
+  claim every rank: Int { not result.crashed.has(rank) }
+  claim every rank in 0..size { result.votes_cast[rank] == 0 }
 
   Cluster {
     nodes: List.filled_by(size, rank => Node(rank, size)),
@@ -217,12 +229,17 @@ pub fn Cluster.is_alive(self, rank: Int) -> Bool {
   0 <= rank < @nodes.size and not @crashed.has(rank)
 }
 
-pub fn Cluster.survivors(self) -> List<Rank> { @crashed.complement(@nodes.size).list() }
+pub fn Cluster.survivors(self) -> List<Rank> {
+  claim every rank: Rank { result.has(rank) == @is_alive(rank) }
+
+  @crashed.complement(@nodes.size).list()
+}
 
 // A process votes on its next step. Like `notify` and `deliver`, returns the messages that it sent.
 pub fn Cluster.vote(edit self, rank: Rank) -> List<MessageId> {
   require @is_alive(rank) and not @nodes[rank].has_voted
   claim @votes_cast == (old @votes_cast).with_item_at(rank, old @votes_cast[rank] + 1)
+  claim @has_only_moved(old self, rank, result)
 
   failed = failed_checks(@failures, rank, @nodes[rank].latest.step + 1)
   @nodes[rank].vote(failed)
@@ -259,6 +276,7 @@ pub fn Cluster.crash(edit self, rank: Rank) {
 // A process gets a crash notice, which may be late but is never wrong.
 pub fn Cluster.notify(edit self, rank: Rank, casualty: Rank) -> List<MessageId> {
   require @is_alive(rank) and @crashed.has(casualty)
+  claim @has_only_moved(old self, rank, result) and @nodes[rank].dead.has(casualty)
 
   @nodes[rank].notice(casualty)
   @act(rank)
@@ -266,6 +284,10 @@ pub fn Cluster.notify(edit self, rank: Rank, casualty: Rank) -> List<MessageId> 
 
 // A message arrives, though its recipient may be dead.
 pub fn Cluster.deliver(edit self, id: MessageId) -> List<MessageId> {
+  claim (old @in_flight).get(id) is some(message)
+    and @has_only_moved(old self, message.recipient, result)
+  claim not @in_flight.has(id) or result.has(id)
+
   spec earlier_nodes = @nodes
   spec earlier_flight = @in_flight
   message = @in_flight.swap_remove(id) else panic("message {id} isn't in flight")
@@ -301,8 +323,7 @@ pub fn Cluster.lose(edit self, id: MessageId) {
 
 fn Cluster.act(edit self, rank: Rank) -> List<MessageId> {
   proved require @is_alive(rank)
-  claim @nodes[rank].is_settled()
-    and identical(@nodes, (old @nodes).with_item_at(rank, @nodes[rank]))
+  claim @nodes[rank].is_settled() and @has_only_moved(old self, rank, result)
   claim if all_keep_their_word(old @nodes, old @in_flight, @crashed) {
     all_keep_their_word(@nodes, @in_flight, @crashed)
   }
@@ -318,6 +339,7 @@ fn Cluster.act(edit self, rank: Rank) -> List<MessageId> {
   spec earlier_flight = @in_flight
   for index, message in outgoing {
     invariant every id, other in earlier_flight { identical(@in_flight.get(id), some(other)) }
+    invariant every id, _ in @in_flight { earlier_flight.has(id) or sent.has(id) }
     invariant sent.size == index
     invariant every at in 0..index { identical(@in_flight.get(sent[at]), some(outgoing[at])) }
 

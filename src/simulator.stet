@@ -1,5 +1,7 @@
 // Runs a cluster on a simulated network. Messages overtake each other, crash notices come late, and
 // a message that's in flight when its sender dies is lost half of the time. A seed fixes the run.
+part proofs/schedule
+
 import bitset { BitSet }
 import random
 import ./cluster { Cluster, MessageId }
@@ -25,30 +27,66 @@ pub type Simulation {
   doomed: Map<Size, List<Rank>> = Map(),  // The random crashes of steps that haven't begun.
   news: List<Happening> = [],             // What has happened that `watch` hasn't been told.
 }
+  claim @job.nodes.size == @plan.size and identical(@job.failures, @plan.failures)
+
+  // The network never loses a living process's message.
+  claim @job.is_on_track()
 
 // Runs until nothing is left to happen, and tells `watch` of each thing that does.
 pub fn run(plan: Plan, watch: fn(Tick, Happening)) -> Simulation {
   require plan.problem() is none
+  claim identical(result.plan, plan)
+
+  // Every survivor returns from every step.
+  claim every rank in 0..plan.size {
+    if result.job.is_alive(rank) { result.job.returned[rank].size >= plan.steps }
+  }
 
   var simulation = Simulation(plan)
   while simulation.timeline.advance() is some(events) {
-    for event in events {
+    invariant identical(simulation.plan, plan) and simulation.forgets_nothing([])
+
+    for index, event in events {
+      invariant identical(simulation.plan, plan) and simulation.forgets_nothing(events[index..])
+
       simulation.handle(event)
       for happening in simulation.news { watch(simulation.timeline.now, happening) }
       simulation.news.clear()
     }
   }
 
+  proof nothing_is_due(simulation.job, plan.steps)
+  prove every rank in 0..plan.size {
+    if simulation.job.is_alive(rank) { simulation.job.returned[rank].size >= plan.steps }
+  } by {
+    cluster.survivors_return(simulation.job, plan.steps, rank)
+  }
+
   simulation
 }
 
 fn Simulation.new(plan: Plan) -> Simulation {
+  claim identical(result.plan, plan) and result.forgets_nothing([])
+
   job = Cluster(plan.size, plan.failures)
   meter = DepthMeter(plan.size, plan.steps)
   var simulation = Simulation { job, plan, meter, rng: random.new(plan.seed) }
   for crash in plan.crashes { simulation.timeline.schedule(crash.tick, :crash(crash.rank)) }
   simulation.choose_random_crashes()
-  for rank in 0..plan.size { simulation.begin_step(rank, 1) }
+  for rank in 0..plan.size {
+    invariant simulation.job.in_flight.is_empty()
+      and every other: Int { not simulation.job.crashed.has(other) }
+    invariant every begun in 0..rank { simulation.timeline.has(:vote(begun)) }
+
+    simulation.begin_step(rank, 1)
+  }
+
+  prove every event: Event {
+    if is_due(event, simulation.job, plan.steps) {
+      event is :vote(rank) and rank < plan.size and simulation.timeline.has(:vote(rank))
+    }
+  }
+
   simulation
 }
 
@@ -62,6 +100,8 @@ fn Simulation.choose_random_crashes(edit self) {
 // The first process to begin a step starts the clock on its random crashes. They're spread over
 // about the time that the step takes if nobody dies, so that they land during the vote.
 fn Simulation.begin_step(edit self, rank: Rank, step: Size) {
+  claim @has_only_scheduled_since(old self) and @timeline.has(:vote(rank))
+
   @schedule_within(@plan.work, :vote(rank))
   victims = @doomed.swap_remove(step) else return
   span = @plan.work + tree.height(@plan.size) * (@plan.latency + 1)
@@ -69,10 +109,14 @@ fn Simulation.begin_step(edit self, rank: Rank, step: Size) {
 }
 
 fn Simulation.schedule_within(edit self, longest: Size, event: Event) {
+  claim @has_only_scheduled_since(old self) and @timeline.has(event)
+
   @timeline.schedule(@rng.between(1, longest), event)
 }
 
 fn Simulation.handle(edit self, event: Event) {
+  claim @has_handled(old self, event)
+
   match event {
     :vote(rank) => @vote(rank)
     :crash(rank) => @crash(rank)
@@ -82,6 +126,8 @@ fn Simulation.handle(edit self, event: Event) {
 }
 
 fn Simulation.vote(edit self, rank: Rank) {
+  claim @has_handled(old self, :vote(rank))
+
   if not @job.is_alive(rank) { return }
   finished = @finished(rank)
   @news.push(:voted(rank, finished + 1))
@@ -90,15 +136,22 @@ fn Simulation.vote(edit self, rank: Rank) {
 }
 
 fn Simulation.crash(edit self, casualty: Rank) {
+  claim @has_handled(old self, :crash(casualty))
+
   if not @job.is_alive(casualty) { return }
   @news.push(:crashed(casualty))
   @job.crash(casualty)
-  for rank in @job.survivors() {
+  survivors = @job.survivors()
+  for index, rank in survivors {
+    invariant every told in survivors[..index] { @timeline.has(:notice(told, casualty)) }
+
     @schedule_within(@plan.notice_delay, :notice(rank, casualty))
   }
 }
 
 fn Simulation.notify(edit self, rank: Rank, casualty: Rank) {
+  claim @has_handled(old self, :notice(rank, casualty))
+
   if not @job.is_alive(rank) { return }
   finished = @finished(rank)
   @news.push(:noticed(rank, casualty))
@@ -107,6 +160,8 @@ fn Simulation.notify(edit self, rank: Rank, casualty: Rank) {
 }
 
 fn Simulation.deliver(edit self, id: MessageId) {
+  claim @has_handled(old self, :arrival(id))
+
   message = @job.in_flight[id]
   is_lost = not @job.is_alive(message.sender) and @rng.chance(0.5)
   fate = if is_lost { Fate.lost } else { @reception(message) }
@@ -130,7 +185,13 @@ fn Simulation.reception(self, message: Message) -> Fate {
 
 // Carries the messages that a process has just sent, and starts its next step if it has returned.
 fn Simulation.follow_up(edit self, rank: Rank, finished_before: Size, sent: [MessageId]) {
-  for id in sent {
+  claim @has_only_scheduled_since(old self)
+  claim every id in sent { @timeline.has(:arrival(id)) }
+  claim if finished_before < @finished(rank) < @plan.steps { @timeline.has(:vote(rank)) }
+
+  for index, id in sent {
+    invariant every carried in sent[..index] { @timeline.has(:arrival(carried)) }
+
     @meter.sent(id, @job.in_flight[id])
     @schedule_within(@plan.latency, :arrival(id))
   }

@@ -9,10 +9,20 @@ pub type Timeline<T> {
   ticks: Heap<Tick> = Heap(),
   events: Map<Tick, List<T>> = Map(),
 }
+  claim every tick, _ in @events { @ticks.items().has(tick) }
+
+pub spec fn Timeline.has(self, event: T) -> Bool {
+  any _, batch in @events { batch.has(event) }
+}
 
 pub fn Timeline.new<T>() -> Timeline<T> { Timeline {} }
 
 pub fn Timeline.schedule(edit self, delay: Size, take event: T) {
+  claim @has(old event)
+  claim every other: T {
+    if (old self).has(other) { @has(other) }
+  }
+
   tick = @now + delay
   if not @events.has(tick) { @ticks.push(tick, (a, b) => a < b) }
   @events.get_or_insert(tick, []).push(event)
@@ -20,6 +30,10 @@ pub fn Timeline.schedule(edit self, delay: Size, take event: T) {
 
 // Moves on to the next tick at which something happens, and returns its events.
 pub fn Timeline.advance(edit self) -> List<T>? {
+  claim every event: T {
+    if (old self).has(event) { result is some(batch) and (batch.has(event) or @has(event)) }
+  }
+
   @now = try @ticks.pop((a, b) => a < b)
   @events.swap_remove(@now) else panic("every tick in the heap has events")
 }
