@@ -60,6 +60,7 @@ pub type Cluster {
   }
 
   // The rest are what the proof needs to hold along the way.
+  claim @sent_count <= sends_used(@nodes)
   claim every id, _ in @in_flight { id < @sent_count }
   claim every process in @nodes { node_is_truthful(process, @failures, @votes_cast, @crashed) }
   claim every _, message in @in_flight {
@@ -177,6 +178,19 @@ pub proof fn survivors_agree(job: Cluster, a: Rank, b: Rank, index: Size) {
   require job.is_alive(a) and index < job.returned[a].size
   require job.is_alive(b) and index < job.returned[b].size
   claim identical(job.returned[a][index], job.returned[b][index])
+}
+
+// Messages can't go round forever: there's a limit on how many any order of events can send.
+pub proof fn messages_are_bounded(job: Cluster, steps: Size) {
+  require every decisions in job.returned { decisions.size <= steps }
+  claim job.sent_count <= job.nodes.size * (2 * job.nodes.size * (steps + 1))
+
+  prove every rank, process in job.nodes {
+    process.sends_used() <= 2 * job.nodes.size * (steps + 1)
+  } by {
+    prove job.returned[rank].size <= steps
+    node.sends_are_limited(process, steps)
+  }
 }
 
 // A check that a survivor fails is in every result for that step.
@@ -340,7 +354,7 @@ fn Cluster.act(edit self, rank: Rank) -> List<MessageId> {
   for index, message in outgoing {
     invariant every id, other in earlier_flight { identical(@in_flight.get(id), some(other)) }
     invariant every id, _ in @in_flight { earlier_flight.has(id) or sent.has(id) }
-    invariant sent.size == index
+    invariant sent.size == index and @sent_count == old @sent_count + index
     invariant every at in 0..index { identical(@in_flight.get(sent[at]), some(outgoing[at])) }
 
     sent.push(@send(message))
@@ -354,6 +368,8 @@ fn Cluster.act(edit self, rank: Rank) -> List<MessageId> {
 
 fn Cluster.send(edit self, message: Message) -> MessageId {
   proved require @is_alive(message.sender) and @nodes[message.sender].may_send(message)
+  proved require @sent_count < sends_used(@nodes)
+  claim @sent_count == old @sent_count + 1
   claim identical(@nodes, old @nodes) and identical(@returned, old @returned)
   claim not (old @in_flight).has(result) and identical(@in_flight.get(result), some(message))
   claim every id: MessageId {

@@ -1,6 +1,8 @@
 // The rules that one process follows. A Node knows nothing of time or of the network. Its host
 // hands it an input (`vote`, `notice` or `receive`), calls `act`, and sends the messages that it
 // gets.
+part proofs/traffic
+
 import bitset { BitSet }
 import ./tree { Rank, are_linked, is_lowest, is_under, leads }
 
@@ -40,6 +42,8 @@ pub type Node {
   pub readonly heard: Set<Rank> = Set(),  // The children whose reports are in `failed`.
   pub readonly reported_to: Rank? = none,
 }
+  claim if @reported_to is some(above) { leads(@dead, above, @rank) }
+  claim every method { (old self).sends_used() <= @sends_used() }
 
 // Its own vote is in, and so is a report for everyone under `top` that it doesn't know to be dead.
 pub spec fn Node.has_heard_all_under(self, top: Int) -> Bool {
@@ -142,10 +146,14 @@ pub fn Node.vote(edit self, failed: Checks) {
 
   @has_voted = true
   @failed.add_all(failed)
+  proof sends_stay_used(old self, self)
 }
 
 // Takes in a crash notice.
-pub fn Node.notice(edit self, casualty: Rank) { @dead.add(casualty) }
+pub fn Node.notice(edit self, casualty: Rank) {
+  @dead.add(casualty)
+  proof sends_stay_used(old self, self)
+}
 
 pub fn Node.receive(edit self, message: Message) {
   claim @has_received_since(old self, message)
@@ -156,6 +164,7 @@ pub fn Node.receive(edit self, message: Message) {
 
   @dead.add_all(message.dead)
   if message.latest.step > @latest.step { @finish(message.latest) }
+  proof sends_stay_used(old self, self)
 
   // A sender that's behind is a neighbor, so `act` sends it the decision that it lacks.
   if message.latest.step < @latest.step { return }
@@ -165,6 +174,8 @@ pub fn Node.receive(edit self, message: Message) {
     @heard.add(message.sender)
     @failed.add_all(votes)
   }
+
+  proof sends_stay_used(old self, self)
 }
 
 // Decides or reports if the votes are in, and passes `latest` to each neighbor that may lack it.
@@ -178,6 +189,7 @@ pub fn Node.act(edit self) -> List<Message> {
   }
 
   claim @is_settled() and @has_really_sent(old self, result)
+  claim if @rank < @size { (old self).sends_used() + result.size <= @sends_used() }
 
   parent = tree.parent(@rank, @dead)
   children = tree.children(@rank, @size, @dead)
@@ -188,6 +200,8 @@ pub fn Node.act(edit self) -> List<Message> {
       @reported_to = above
       @informed.add(above)
       outgoing.push(@message_to(above, @failed))
+      proof one_send_is_used(old self, self, above)
+      proof sends_stay_used(old self, self)
     }
 
     @inform(above, edit outgoing)
@@ -197,6 +211,8 @@ pub fn Node.act(edit self) -> List<Message> {
 
   spec settled = self
   for index, child in children {
+    invariant (old self).sends_used() + (if @rank < @size { outgoing.size } else { 0 })
+      <= @sends_used()
     invariant @has_really_sent(old self, outgoing)
     invariant every other in settled.informed { @informed.has(other) }
     invariant every other in children[..index] { @latest.step == 0 or @informed.has(other) }
@@ -212,7 +228,13 @@ pub fn Node.act(edit self) -> List<Message> {
 }
 
 fn Node.inform(edit self, neighbor: Rank, edit outgoing: List<Message>) {
+  claim if neighbor < @size {
+    outgoing.size - old outgoing.size <= @sends_used() - (old self).sends_used()
+  }
+
   if @latest.step > 0 and @informed.add(neighbor) { outgoing.push(@message_to(neighbor, none)) }
+  proof one_send_is_used(old self, self, neighbor)
+  proof sends_stay_used(old self, self)
 }
 
 fn Node.message_to(self, recipient: Rank, take votes: Checks?) -> Message {
@@ -220,10 +242,13 @@ fn Node.message_to(self, recipient: Rank, take votes: Checks?) -> Message {
 }
 
 fn Node.finish(edit self, take decision: Frozen<Decision>) {
+  proved require decision.step > @latest.step
+
   @latest = decision
   @informed.clear()
   @has_voted = false
   @failed.clear()
   @heard.clear()
   @reported_to = none
+  proof sends_stay_used(old self, self)
 }

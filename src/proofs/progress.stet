@@ -54,6 +54,8 @@ spec fn all_keep_their_word(
   every process in nodes { keeps_its_word(process, nodes, in_flight, crashed) }
 }
 
+spec fn sends_used(nodes: [Node]) -> Int { nodes.sum(process => process.sends_used()) }
+
 // A process only moves on, and until it does, it forgets no report.
 spec fn has_moved_on(earlier: Node, now: Node) -> Bool {
   now.rank == earlier.rank
@@ -151,16 +153,26 @@ proof fn acting_keeps_words(
   prove is_still_coming(earlier, now, earlier_flight, in_flight, crashed)
 }
 
+proof fn neighbor_is_not_behind(job: Cluster, steps: Int, rank: Rank, other: Rank) {
+  require job.is_on_track() and job.has_nothing_due(steps)
+  require job.is_alive(rank) and job.is_alive(other) and are_linked(job.crashed, rank, other)
+  claim job.nodes[rank].latest.step <= job.nodes[other].latest.step
+
+  // It knows of every death, so it has informed this neighbor, and nothing is still on its way.
+  spec process = job.nodes[rank]
+  prove are_linked(process.dead, rank, other) and not process.dead.has(other)
+  prove process.latest.step == 0 or process.informed.has(other)
+  prove keeps_its_word(process, job.nodes, job.in_flight, job.crashed)
+}
+
 // Once the network is quiet, neighbors have finished the same steps.
 proof fn neighbors_are_level(job: Cluster, steps: Int, leader: Rank, child: Rank) {
   require job.is_on_track() and job.has_nothing_due(steps)
   require job.is_alive(leader) and job.is_alive(child) and leads(job.crashed, leader, child)
   claim job.nodes[leader].latest.step == job.nodes[child].latest.step
 
-  prove are_linked(job.nodes[leader].dead, leader, child)
-  prove are_linked(job.nodes[child].dead, child, leader)
-  prove keeps_its_word(job.nodes[leader], job.nodes, job.in_flight, job.crashed)
-  prove keeps_its_word(job.nodes[child], job.nodes, job.in_flight, job.crashed)
+  neighbor_is_not_behind(job, steps, leader, child)
+  neighbor_is_not_behind(job, steps, child, leader)
 }
 
 // From the leaves up, a survivor that's still in a step would have all of its children's reports.
