@@ -1,7 +1,9 @@
 // What the command prints about a finished run.
 import bitset { BitSet }
+import ./cluster { Cluster }
 import ./node { Checks, Decision }
 import ./simulator { Simulation }
+import ./tree { Rank }
 
 // Returns what the survivors agreed on in each step, or none if nobody survived.
 pub fn agreed(simulation: Simulation) -> Text? {
@@ -12,19 +14,18 @@ pub fn agreed(simulation: Simulation) -> Text? {
     panic("a survivor is stuck in a vote")
   }
 
-  var output = "", earlier = BitSet.new()
-  for decision in decisions {
+  var output = ""
+  for index, decision in decisions {
     cost = simulation.costs[decision.step]
-    output.add("step {decision.step}: {verdict(decision, earlier)}\n")
+    output.add("step {decision.step}: {verdict(decisions, index)}\n")
     output.add("  failed checks: {flags(decision.failed)}\n")
     output.add("  casualties:    {ranges(decision.casualties)}\n")
     output.add("  message depth: {cost.depth}, done at tick {cost.end}\n")
-    earlier = decision.casualties
   }
 
   output.add("{survivors.size} of {job.nodes.size} survived and agreed, ")
   output.add("with {job.sent_count.with_noun("message", "messages")}\n")
-  unlisted = without(job.crashed, earlier)
+  unlisted = without(job.crashed, decisions[decisions.size - 1].casualties)
   if not unlisted.is_empty() {
     output.add("crashed after voting in the last step, and not listed: {ranges(unlisted)}\n")
   }
@@ -32,10 +33,32 @@ pub fn agreed(simulation: Simulation) -> Text? {
   output
 }
 
-// A step is kept if no check failed and it added nobody to the `earlier` casualties.
-fn verdict(decision: Decision, earlier: BitSet) -> Text {
+spec fn was_listed_before(decisions: [Frozen<Decision>], index: Int, rank: Int) -> Bool {
+  0 < index <= decisions.size and decisions[index - 1].casualties.has(rank)
+}
+
+// A step is only kept if every process that wasn't already a casualty voted in it, and failed
+// nothing.
+pub proof fn keeping_is_safe(job: Cluster, rank: Rank, index: Size, other: Rank) {
+  require rank < job.returned.size and index < job.returned[rank].size and other < job.nodes.size
+  require verdict(job.returned[rank], index) == "keep"
+  require not was_listed_before(job.returned[rank], index, other)
+  claim job.votes_cast[other] > index
+  claim every failure in job.failures { failure.rank != other or failure.step != index + 1 }
+}
+
+// A step is kept if no check failed and it has no new casualty.
+fn verdict(decisions: [Frozen<Decision>], index: Size) -> Text {
+  require index < decisions.size
+  claim (result == "keep")
+    == (decisions[index].failed.is_empty() and every rank: Rank {
+      if decisions[index].casualties.has(rank) { was_listed_before(decisions, index, rank) }
+    })
+
+  decision = decisions[index]
+  earlier = if index == 0 { BitSet.new() } else { decisions[index - 1].casualties }
   failed = decision.failed.size
-  lost = without(decision.casualties, earlier).count()
+  lost = without(decision.casualties, earlier).list().size
   var reasons = List<Text>()
   if failed > 0 {
     reasons.push(failed.with_noun("failed check", "failed checks"))
