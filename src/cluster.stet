@@ -189,6 +189,8 @@ pub proof fn messages_are_bounded(job: Cluster, steps: Size) {
     process.sends_used() <= 2 * job.nodes.size * (steps + 1)
   } by {
     prove job.returned[rank].size <= steps
+
+    // In each step, a process sends each rank at most one decision and one report.
     node.sends_are_limited(process, steps)
   }
 }

@@ -146,14 +146,10 @@ pub fn Node.vote(edit self, failed: Checks) {
 
   @has_voted = true
   @failed.add_all(failed)
-  proof sends_stay_used(old self, self)
 }
 
 // Takes in a crash notice.
-pub fn Node.notice(edit self, casualty: Rank) {
-  @dead.add(casualty)
-  proof sends_stay_used(old self, self)
-}
+pub fn Node.notice(edit self, casualty: Rank) { @dead.add(casualty) }
 
 pub fn Node.receive(edit self, message: Message) {
   claim @has_received_since(old self, message)
@@ -213,10 +209,8 @@ pub fn Node.act(edit self) -> List<Message> {
   for index, child in children {
     invariant (old self).sends_used() + (if @rank < @size { outgoing.size } else { 0 })
       <= @sends_used()
-    invariant @has_really_sent(old self, outgoing)
     invariant every other in settled.informed { @informed.has(other) }
     invariant every other in children[..index] { @latest.step == 0 or @informed.has(other) }
-    invariant identical(self, Node { ..settled, informed: @informed })
     invariant if @rank < @size {
       every message in outgoing { settled.may_send(message) }
     }
@@ -234,7 +228,6 @@ fn Node.inform(edit self, neighbor: Rank, edit outgoing: List<Message>) {
 
   if @latest.step > 0 and @informed.add(neighbor) { outgoing.push(@message_to(neighbor, none)) }
   proof one_send_is_used(old self, self, neighbor)
-  proof sends_stay_used(old self, self)
 }
 
 fn Node.message_to(self, recipient: Rank, take votes: Checks?) -> Message {

@@ -74,8 +74,6 @@ fn Simulation.new(plan: Plan) -> Simulation {
   for crash in plan.crashes { simulation.timeline.schedule(crash.tick, :crash(crash.rank)) }
   simulation.choose_random_crashes()
   for rank in 0..plan.size {
-    invariant simulation.job.in_flight.is_empty()
-      and every other: Int { not simulation.job.crashed.has(other) }
     invariant every begun in 0..rank { simulation.timeline.has(:vote(begun)) }
 
     simulation.begin_step(rank, 1)

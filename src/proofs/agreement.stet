@@ -155,6 +155,7 @@ proof fn sending_keeps_holds(
     }
   } by {
     if not crashed.has(leader) {
+      // `sent` brings them nothing new.
       stays_held(nodes, earlier, now, crashed, sent, leader, child, nodes[leader].latest.step)
     }
   }

@@ -189,9 +189,9 @@ proof fn stuck_has_all_votes(job: Cluster, steps: Int, rank: Rank) {
   } by {
     neighbors_are_level(job, steps, rank, child)
     stuck_has_all_votes(job, steps, child)
-    prove leads(job.nodes[child].dead, rank, child)
+
+    // The child is settled, so it has reported, and the report is no longer in flight.
     prove job.nodes[child].reported_to == rank
-    prove keeps_its_word(job.nodes[child], job.nodes, job.in_flight, job.crashed)
   }
 }
 

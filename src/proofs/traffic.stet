@@ -42,8 +42,6 @@ proof fn sends_stay_used(earlier: Node, now: Node) {
   require earlier.latest.step < now.latest.step
     or every other in 0..now.size { earlier.used_on(other) <= now.used_on(other) }
   claim earlier.sends_used() <= now.sends_used()
-
-  if earlier.latest.step == now.latest.step { used_adds_up(earlier, now, now.size) }
 }
 
 proof fn one_send_is_used(earlier: Node, now: Node, recipient: Rank) {
