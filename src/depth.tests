@@ -50,3 +50,39 @@ test "messages that are ignored, lost or too late add nothing to the depth" {
     expect_true_depths(Plan { size, steps: 3, seed, latency: 10, notice_delay, random_crashes })
   }
 }
+
+// A process that has returned from step 1.
+fn finished_node() -> Node {
+  var node = Node(0, 1)
+  node.vote(Set())
+  _ = node.act()
+  node
+}
+
+fn DepthMeter.carry(edit self, sender: Node, recipient: Node, is_report: Bool) {
+  message = Message {
+    sender: sender.rank,
+    recipient: recipient.rank,
+    dead: sender.dead,
+    latest: sender.latest,
+    votes: if is_report { Set<Text>() } else { none },
+  }
+
+  @sent(0, message)
+  @arriving(0, message, recipient)
+}
+
+test "a report to a process that has already returned doesn't deepen its answer" {
+  var meter = DepthMeter(size: 4, steps: 1)
+  meter.carry(Node(3, 4), finished_node(), is_report: true)
+  meter.carry(finished_node(), Node(3, 4), is_report: false)
+  expect meter.depth(0, 1) == 0 and meter.depth(3, 1) == 1
+}
+
+test "a decision with a short chain doesn't hide a longer chain of reports" {
+  var meter = DepthMeter(size: 8, steps: 1)
+  meter.carry(Node(7, 8), Node(3, 8), is_report: true)
+  meter.carry(Node(3, 8), Node(1, 8), is_report: true)
+  meter.carry(finished_node(), Node(1, 8), is_report: false)
+  expect meter.depth(1, 1) == 2
+}

@@ -47,3 +47,15 @@ fn journey(parcel: Parcel, fate: Fate) -> Text {
     :undeliverable => "{what} finds {parcel.recipient} dead"
   }
 }
+
+test "a message's line says what became of it" {
+  (fate, text) = each(
+    (Fate.accepted, "1 gets 4's report on step 2"),
+    (Fate.ignored, "1 ignores 4's report on step 2, knowing of the crash"),
+    (Fate.lost, "4's report on step 2 is lost on its way to 1"),
+    (Fate.undeliverable, "4's report on step 2 finds 1 dead"),
+  )
+
+  parcel = Parcel { sender: 4, recipient: 1, step: 2, is_report: true }
+  expect line(9, :carried(parcel, fate)) == "tick 9: {text}"
+}
