@@ -39,7 +39,7 @@ pub fn run(plan: Plan, watch: fn(Tick, Happening)) -> Simulation {
 
   // Every survivor returns from every step.
   claim every rank in 0..plan.size {
-    if result.job.is_alive(rank) { result.job.returned[rank].size >= plan.steps }
+    result.job.crashed.has(rank) or result.job.returned[rank].size >= plan.steps
   }
 
   var simulation = Simulation(plan)
