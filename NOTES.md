@@ -11,9 +11,11 @@
 ## Rules that must always hold
 1. All survivors return exactly the same flags and casualty list for each step.
 2. A failed check from any survivor always appears in the result.
-3. Nobody alive is called a casualty, and no check is flagged unless somebody failed it.
+3. Nobody alive is called a casualty, and no check is flagged unless somebody failed it and voted.
 4. A process keeps a finished decision for as long as a survivor might still ask for it.
 5. Every survivor returns from every step, whoever dies and whenever.
+6. Each process either voted in a step or is on that step's list, and a casualty stays on the list.
+7. A step is only kept if every process that wasn't already a casualty voted, and failed no check.
 
 ## Other rules that a user would notice
 - A process that dies after its vote was counted may be left off that step's list. It's then a

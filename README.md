@@ -33,28 +33,56 @@ process keeps a bit for every rank once some have died, so 100,000 processes can
 
 ## What's proved
 These hold for any number of processes and steps, any crashes, and any order, delay or loss of
-messages, given that a crash notice is never wrong. The claims are in src/cluster.stet.
+messages, given that a crash notice is never wrong. The claims are in src/cluster.stet, and the
+verdict's are in src/report.stet.
 
 - Any two survivors that have returned from a step returned exactly the same flags and casualties,
   and a result never changes once it's returned. A process that has since died may have had another.
 - A failed check appears in its step's result unless its process is listed as a casualty. Only
   processes that crashed are listed, so a survivor's failed check always appears.
-- No check is flagged unless some process was set to fail it in that step.
+- No check is flagged unless a process that failed it in that step lived to cast its vote.
+- Each process either voted in a step or is on that step's list, and a casualty stays on the list.
 - A process that has returned a decision still holds it for as long as any survivor lacks it.
+- A step's verdict is "keep" exactly when it has no flag and no new casualty. Then every process
+  that wasn't already a casualty voted in it, and failed no check.
+- Messages can't go round forever: n processes send at most 2n²(s + 1) while they return from s
+  steps. That's far above the real count, and says nothing about speed.
+
+These two also need every message between living processes to arrive.
+
+- The vote never gets stuck. Once the survivors have cast their votes, heard of every crash and got
+  each other's messages, they have all returned from every step.
+- The simulator loses no living process's message, and doesn't stop while a vote, a notice or a
+  message is due. So when a run ends, every survivor has returned from every step. That claim is in
+  src/simulator.stet.
+
+The proofs stop at what the processes return and at each step's verdict. They don't show that the
+simulator's own loop ends, that nothing panics, or that memory suffices.
+
+## What's checked on every run
+A process only votes once in a step, and only while it's alive. A crash notice only names a process
+that has crashed. Each survivor returns from exactly as many steps as were asked for. The command
+panics if any of these is false.
 
 ## What's only tested
-- **That every survivor does return,** which includes getting a kept decision to one that asks. The
-  tests try every order of events for 3 processes over three steps, 4 over two steps, and 5 over one
-  step with up to two crashes, and random orders for more. Each run of the command checks it too.
-- That a casualty stays on the list in later steps.
-- Reading the options, the simulated delays, the message depth, the verdict to keep or discard, and
-  the printing.
+- **That a run ends without a panic,** on generated plans of up to 100 processes, and in the built
+  command on up to 10,000.
+- **The network.** Votes, messages and notices each take from one tick to their own option's limit.
+  Half of a dead sender's reports and decisions are lost. The crashes are those that were asked for,
+  and random ones fall evenly on the ranks and the steps.
+- **Message depth,** against a slow search for the longest chain in runs with crashes.
+- **The printing.** Each line of the summary, with the counts in its verdict, is compared with what
+  happened in generated runs. The trace's events are replayed, and its wording has examples.
+- **Reading the options,** by examples.
+
+The tests also try NOTES.md's rules 1 to 6 in every order of events for 3 processes over three
+steps, 4 over two steps, and 5 over one step with up to two crashes, and in random orders for more.
 
 ## The code
 | In src/ | What's there |
 |-|-|
 | tree.stet, node.stet | The rules that one process follows |
 | cluster.stet | All the processes and their messages, with no notion of time |
-| proofs/ | Why the cluster's claims hold. Start with agreement.stet |
+| proofs/ | Why the claims hold. Start with agreement.stet, and then progress.stet |
 | simulator.stet, timeline.stet, depth.stet | The simulated network |
 | main.stet, plan.stet, report.stet, story.stet | The command, its options, its summary and its trace |

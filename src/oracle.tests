@@ -2,7 +2,7 @@
 import ./cluster { Cluster }
 import ./plan { Failure }
 
-// Rules 1 to 4, which hold at every moment.
+// Rules 1 to 4 and 6, which hold at every moment.
 pub fn expect_safe(job: Cluster, failures: [Failure]) {
   living = job.survivors()
   furthest = living.max_by(rank => job.returned[rank].size) else return
