@@ -154,6 +154,13 @@ test "a plan that can't happen exits with 2" with scenarios {
   })
 }
 
+test "a check can't be called none, which would read as if nothing had failed" with scenarios {
+  with_tool(() => {
+    outcome = run_command("-n 3 --steps 1 --fail 1:1:none")
+    expect outcome.exit_code == 2 and outcome.stdout == ""
+  })
+}
+
 test "a trace shows a replacement root recovering the decision of a dead one" with scenarios {
   with_tool(() => {
     expect run_command("-n 3 --steps 1 --crash 0:3 --seed 3 --trace {lockstep}") == CommandResult {
