@@ -1,6 +1,6 @@
 // Compares the summary with one that's worked out from what happened in the run.
 import ./history { History, random_plan }
-import ./plan { Plan }
+import ./plan { Failure, Plan }
 
 // Reads back a list such as "0 2-4".
 fn read_ranks(text: Str) -> List<Int> {
@@ -86,5 +86,20 @@ test "the summary says what happened when kept and discarded steps are mixed" {
       notice_delay: 5,
       random_crashes: 4,
     })
+  }
+}
+
+// The checks that `--fail` would accept, of those with these names.
+fn accepted(names: [Text]) -> Checks {
+  Set.of(names.filter_map(name => Failure.read("0:1:{name}")?.check))
+}
+
+test "a list of failed checks never reads like a different one" (names: List<Text>) {
+  failed = accepted(names)
+  printed = flags(failed)
+
+  // The names that are likeliest to pass for this list are the list's own text, and its words.
+  for lookalike in [accepted([printed]), accepted(printed.words().map(word => Text(word)))] {
+    expect (flags(lookalike) == printed) == (lookalike == failed)
   }
 }
