@@ -32,3 +32,4 @@
   first process begins that step.
 - `--random-crashes` never picks a rank that `--crash` names. A rank that's named twice dies at the
   earlier tick.
+- A check's name has ASCII letters, digits or `_`. It can't be `none`, which means that none failed.

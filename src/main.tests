@@ -139,7 +139,7 @@ test "a plan that can't happen exits with 2" with scenarios {
     ("--crash 1:-5", "--crash must be RANK:TICK, as in 0:250"),
     (
       "--fail 1:1:",
-      "--fail must be RANK:STEP:CHECK, as in 17:1:mass, where CHECK has letters, digits or _",
+      "--fail must be RANK:STEP:CHECK, as in 17:1:mass, where CHECK has letters, digits or _ and isn't none",
     ),
     ("-n 4 --crash 4:0", "rank 4 can't crash, since the ranks are 0 to 3"),
     ("-n 4 --fail 4:1:cfl", "rank 4 can't fail a check, since the ranks are 0 to 3"),

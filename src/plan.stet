@@ -29,7 +29,8 @@ pub Failure is Shown {
 }
 
 pub Failure is FromText {
-  misfit = "must be RANK:STEP:CHECK, as in 17:1:mass, where CHECK has letters, digits or _"
+  misfit =
+    "must be RANK:STEP:CHECK, as in 17:1:mass, where CHECK has letters, digits or _ and isn't none"
 
   fn read(text: Str) -> Failure? {
     [rank, step, check] = text.split(':').list() else return none
@@ -40,8 +41,11 @@ pub Failure is FromText {
 
 fn read_count(text: Str) -> Count? { Count.of(try text.parse_digits(10)) }
 
+// "none" is what's printed when no check failed.
 fn is_check_name(name: Str) -> Bool {
-  not name.is_empty() and name.bytes.all(c => c.is_letter() or c.is_digit() or c == '_')
+  name != "none"
+    and not name.is_empty()
+    and name.bytes.all(c => c.is_letter() or c.is_digit() or c == '_')
 }
 
 // Each delay is drawn anew every time, from one tick up to the number here.
