@@ -53,3 +53,9 @@ test "a decision that a replacement root recovers has a longer chain" {
 
   expect outcomes.keys().sorted() == [(0, 2), (0, 3), (1, 2)]
 }
+
+test "a run goes on past tick 2^56" {
+  // Millions of steps with the longest delays get this far too, but a late crash is quicker.
+  crashes: List<Crash> = [Crash { rank: 0, tick: 1 << 56 }]
+  expect run_checked(Plan { size: 2, crashes }).job.nodes[1].dead.has(0)
+}
