@@ -51,3 +51,21 @@ test "events come out by tick, and ties keep their order" {
   expect timeline.advance() == [1, 3, 4] and timeline.now == 5
   expect timeline.advance() is none
 }
+
+// For each delay, schedules an event that much later. For each none, advances.
+test "every event comes out at its exact tick, however long the delays" (moves: List<Size?>) {
+  var timeline = Timeline<Int>()
+  var now: i128 = 0, waiting = List<(i128, Int)>()
+  for event, move in moves {
+    if move is some(delay) {
+      timeline.schedule(delay, event)
+      waiting.push((now + delay, event))
+      continue
+    }
+
+    now = waiting.map(((tick, _)) => tick).min() else now
+    due = waiting.filter_map(((tick, waiter)) => if tick == now { waiter } else { none })
+    waiting.retain(((tick, _)) => tick != now)
+    expect (timeline.advance() else []) == due and timeline.now == now
+  }
+}
