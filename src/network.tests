@@ -2,6 +2,7 @@
 // about four standard deviations either way, so it doesn't depend on lucky seeds.
 import ./history { History, Record, Trip }
 import ./plan { Crash, Plan }
+import ./timeline { Tick }
 
 // Runs in which many die while messages are in flight.
 fn stormy_runs(count: Size) -> List<Record> {
@@ -11,9 +12,9 @@ fn stormy_runs(count: Size) -> List<Record> {
 
 fn stormy_trips(count: Size) -> List<Trip> { stormy_runs(count).flat_map(run => run.trips) }
 
-fn distinct(numbers: [Int]) -> List<Int> { Set.of(numbers).keys().sorted() }
+fn distinct(ticks: [Tick]) -> List<Tick> { Set.of(ticks).keys().sorted() }
 
-fn one_to(last: Size) -> List<Int> { List.filled_by(last, index => index + 1) }
+fn one_to(last: Size) -> List<Tick> { List.filled_by(last, index => i128(index) + 1) }
 
 test "votes, messages and notices each take from one tick to their own limit" {
   (work, latency, notice_delay) = each((3, 7, 12), (12, 3, 7), (7, 12, 3))
@@ -70,7 +71,7 @@ test "news of a death may outrun its notice" {
 }
 
 test "random crashes fall evenly on the ranks, and on the steps while their votes are running" {
-  var ticks = List<Int>(), by_rank = Map<Size, Int>()
+  var ticks = List<Tick>(), by_rank = Map<Size, Int>()
   for seed in 0..840 {
     for rank, tick in History.of(Plan {
       size: 8,
@@ -95,7 +96,7 @@ test "random crashes fall evenly on the ranks, and on the steps while their vote
 }
 
 test "random crashes are spread over a longer time when work and messages are slower" {
-  var ticks = List<Int>()
+  var ticks = List<Tick>()
   for seed in 0..30 {
     plan = Plan { size: 8, seed, work: 4, latency: 5, notice_delay: 50, random_crashes: 8 }
     ticks.extend(History.of(plan).record.crashes.values())

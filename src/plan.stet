@@ -1,12 +1,11 @@
 // What to simulate.
-import ./timeline { Tick }
 import ./tree { Rank }
 
-// 32 bits keep sums and products of ticks far from overflowing.
+// 32 bits keep any one delay within a Size, even the span of a step's random crashes.
 pub type Count = Int where 0 <= it <= 0xffff_ffff
 pub type Positive = Int where 1 <= it <= 0xffff_ffff
 
-pub data Crash { rank: Rank, tick: Tick }
+pub data Crash { rank: Rank, tick: Size }
 
 pub Crash is Shown {
   fn text(self) -> Text { "{@rank}:{@tick}" }

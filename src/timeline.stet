@@ -1,6 +1,7 @@
 // Simulated time: events come out by tick, and in the order that they were added within a tick.
 
-pub type Tick = Size
+// Billions of steps, each with delays of billions of ticks, add up to more than 64 bits.
+pub type Tick = i128
 
 // A crash sends a notice to every process, so there are far more events than ticks. Only the ticks
 // go in the heap.
