@@ -58,11 +58,7 @@ pub fn parent(rank: Rank, dead: BitSet) -> Rank? {
     if not dead.has(ancestor) { return ancestor }
   }
 
-  for lower in 0..rank {
-    if not dead.has(lower) { return lower }
-  }
-
-  none
+  dead.complement(rank).first_from(0)
 }
 
 // Returns the living processes whose parent is `rank`, in a job of `size` processes.
