@@ -132,7 +132,7 @@ spec fn only_grew(earlier: [List<Frozen<Decision>>], now: [List<Frozen<Decision>
   }
 }
 
-// No process is sitting on a message, and none that a survivor sent another has gone missing.
+// No process is sitting on a message, and none that one survivor needs from another has been lost.
 pub spec fn Cluster.is_on_track(self) -> Bool {
   (every process in @nodes { process.is_settled() })
     and all_keep_their_word(@nodes, @in_flight, @crashed)

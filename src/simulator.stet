@@ -29,7 +29,7 @@ pub type Simulation {
 }
   claim @job.nodes.size == @plan.size and identical(@job.failures, @plan.failures)
 
-  // The network never loses a living process's message.
+  // The network loses nothing that a survivor is waiting for.
   claim @job.is_on_track()
 
 // Runs until nothing is left to happen, and tells `watch` of each thing that does.
@@ -40,6 +40,11 @@ pub fn run(plan: Plan, watch: fn(Tick, Happening)) -> Simulation {
   // Every survivor returns from every step.
   claim every rank in 0..plan.size {
     result.job.crashed.has(rank) or result.job.returned[rank].size >= plan.steps
+  }
+
+  // Only a dead sender's message is ever lost.
+  claim before Cluster.lose(job, id) {
+    job.in_flight.get(id) is some(message) and job.crashed.has(message.sender)
   }
 
   var simulation = Simulation(plan)
