@@ -28,8 +28,14 @@ Message depth is the longest chain of messages that led a process to return from
     tmp/main -n 7 --steps 1 --crash 0:60 --trace          # shows each vote, notice and message
     tmp/main --help                                       # lists the delays and the seed too
 
-It exits with 0 if there are survivors, 1 if everyone crashed, and 2 for a bad command line. Each
-process keeps a bit for every rank once some have died, so 100,000 processes can need 3 GB.
+It exits with 0 if there are survivors, 1 if everyone crashed, 2 for a bad command line, and 101 if
+its output can't be written (141 for a closed pipe). If memory runs out it exits with 102, unless
+the system kills it first.
+
+Each process keeps a bit for every rank once some have died, so 100,000 processes can need 3 GB.
+Every crash is told to every process, so time and memory also grow with processes times crashes.
+A run is slower still if root after root dies while the orphans report to each in turn, since a
+root goes over all its children for every message. With 4,096 processes that can take a minute.
 
 ## What's proved
 These hold for any number of processes and steps, any crashes, and any order, delay or loss of
@@ -53,8 +59,8 @@ These two also need every message between living processes to arrive.
 - The vote never gets stuck. Once the survivors have cast their votes, heard of every crash and got
   each other's messages, they have all returned from every step.
 - The simulator loses no living process's message, and doesn't stop while a vote, a notice or a
-  message is due. So when a run ends, every survivor has returned from every step. That claim is in
-  src/simulator.stet.
+  message is due. So when a run ends, every survivor has returned from every step. Those claims are
+  in src/simulator.stet.
 
 The proofs stop at what the processes return and at each step's verdict. They don't show that the
 simulator's own loop ends, that nothing panics, or that memory suffices.
@@ -69,10 +75,12 @@ panics if any of these is false.
   command on up to 10,000.
 - **The network.** Votes, messages and notices each take from one tick to their own option's limit.
   Half of a dead sender's reports and decisions are lost. The crashes are those that were asked for,
-  and random ones fall evenly on the ranks and the steps.
+  and random ones fall evenly on the ranks and the steps. Events come at their exact ticks, however
+  long the run.
 - **Message depth,** against a slow search for the longest chain in runs with crashes.
 - **The printing.** Each line of the summary, with the counts in its verdict, is compared with what
   happened in generated runs. The trace's events are replayed, and its wording has examples.
+  No list of failed checks reads like a different one.
 - **Reading the options,** by examples.
 
 The tests also try NOTES.md's rules 1 to 6 in every order of events for 3 processes over three
