@@ -16,10 +16,10 @@ pub type Cluster {
   pub readonly in_flight: Map<MessageId, Message> = Map(),
   pub readonly sent_count: Size = 0,
 
-  // For each rank, how many times it has voted, which is the last step that it voted in.
+  // For each rank, how many times it has voted, which is the last round that it voted in.
   pub readonly votes_cast: List<Size>,
 
-  // For each rank, the decisions that it has returned to the climate model, from step 1 on.
+  // For each rank, the decisions that it has returned to the climate model, from round 1 on.
   pub readonly returned: List<List<Frozen<Decision>>>,
 
   // What the latest root to decide had returned by then.
@@ -34,8 +34,8 @@ pub type Cluster {
 
   // Each process keeps the last decision that it returned, and no survivor lacks an earlier one.
   claim every rank, decisions in @returned {
-    decisions.size == @nodes[rank].latest.step
-      and (every index, decision in decisions { decision.step == index + 1 })
+    decisions.size == @nodes[rank].latest.round
+      and (every index, decision in decisions { decision.round == index + 1 })
       and if decisions.size > 0 {
         identical(decisions[decisions.size - 1], @nodes[rank].latest)
       }
@@ -43,7 +43,9 @@ pub type Cluster {
 
   claim every ahead in 0..@nodes.size {
     every behind in 0..@nodes.size {
-      if not @crashed.has(behind) { @nodes[ahead].latest.step <= @nodes[behind].latest.step + 1 }
+      if not @crashed.has(behind) {
+        @nodes[ahead].latest.round <= @nodes[behind].latest.round + 1
+      }
     }
   }
 
@@ -73,7 +75,7 @@ pub type Cluster {
   claim keeps_casualties(@chosen)
   claim follows_the_chosen(@chosen, @returned, @nodes, @in_flight, @crashed)
 
-// Only the dead are listed, and everyone else voted in the step. Only checks that failed in a vote
+// Only the dead are listed, and everyone else voted in the round. Only checks that failed in a vote
 // are flagged, and every one is flagged unless its process is listed. So a survivor's always is.
 spec fn is_right(
   decision: Decision,
@@ -83,17 +85,17 @@ spec fn is_right(
 ) -> Bool {
   is_within(decision.casualties, crashed)
     and (every rank, count in votes_cast {
-      count >= decision.step or decision.casualties.has(rank)
+      count >= decision.round or decision.casualties.has(rank)
     })
-    and invents_nothing(decision.failed, failures, votes_cast, decision.step)
+    and invents_nothing(decision.failed, failures, votes_cast, decision.round)
     and every failure in failures {
-      if failure.step == decision.step and decision.step > 0 and failure.rank < votes_cast.size {
+      if failure.step == decision.round and decision.round > 0 and failure.rank < votes_cast.size {
         decision.failed.has(failure.check) or decision.casualties.has(failure.rank)
       }
     }
 }
 
-// A casualty stays on the list in all later steps.
+// A casualty stays on the list in all later rounds.
 spec fn keeps_casualties(decisions: [Frozen<Decision>]) -> Bool {
   every later in 0..decisions.size {
     every earlier in 0..later {
@@ -108,19 +110,19 @@ spec fn is_within(ranks: BitSet, others: BitSet) -> Bool {
   }
 }
 
-// Each of the checks was failed in the step by a process that lived to vote in it.
+// Each of the checks was failed in the round by a process that lived to vote in it.
 spec fn invents_nothing(
   failed: Checks,
   failures: [Failure],
   votes_cast: [Size],
-  step: Int,
+  round: Int,
 ) -> Bool {
   every check in failed {
     any failure in failures {
-      failure.step == step
+      failure.step == round
         and failure.check == check
         and failure.rank < votes_cast.size
-        and votes_cast[failure.rank] >= step
+        and votes_cast[failure.rank] >= round
     }
   }
 }
@@ -138,12 +140,12 @@ pub spec fn Cluster.is_on_track(self) -> Bool {
     and all_keep_their_word(@nodes, @in_flight, @crashed)
 }
 
-// Each survivor has cast any vote that it owes on the first `steps` steps, knows of every crash,
+// Each survivor has cast any vote that it owes on the first `rounds` rounds, knows of every crash,
 // and has got every message that another survivor sent it.
-pub spec fn Cluster.has_nothing_due(self, steps: Int) -> Bool {
+pub spec fn Cluster.has_nothing_due(self, rounds: Int) -> Bool {
   (every rank, process in @nodes {
     if not @crashed.has(rank) {
-      (process.has_voted or process.latest.step >= steps) and is_within(@crashed, process.dead)
+      (process.has_voted or process.latest.round >= rounds) and is_within(@crashed, process.dead)
     }
   })
     and every _, message in @in_flight {
@@ -152,28 +154,28 @@ pub spec fn Cluster.has_nothing_due(self, steps: Int) -> Bool {
 }
 
 // A job never gets stuck: by the time that nothing is due, every survivor has returned from every
-// step.
-pub proof fn survivors_return(job: Cluster, steps: Size, rank: Rank) {
-  require job.is_on_track() and job.has_nothing_due(steps) and job.is_alive(rank)
-  claim job.returned[rank].size >= steps
+// round.
+pub proof fn survivors_return(job: Cluster, rounds: Size, rank: Rank) {
+  require job.is_on_track() and job.has_nothing_due(rounds) and job.is_alive(rank)
+  claim job.returned[rank].size >= rounds
 
-  none_is_stuck(job, steps, rank)
+  none_is_stuck(job, rounds, rank)
 }
 
 // Since `before`, only `rank` has changed. It has forgotten no death, nor its vote unless it has
-// finished that step. All that's newly in flight is in `sent`.
+// finished that round. All that's newly in flight is in `sent`.
 pub spec fn Cluster.has_only_moved(self, before: Cluster, rank: Rank, sent: [MessageId]) -> Bool {
   rank < before.nodes.size
     and @nodes.size == before.nodes.size
     and identical(@nodes, before.nodes.with_item_at(rank, @nodes[rank]))
     and is_within(before.nodes[rank].dead, @nodes[rank].dead)
-    and (@nodes[rank].latest.step > before.nodes[rank].latest.step
-      or (@nodes[rank].latest.step == before.nodes[rank].latest.step
+    and (@nodes[rank].latest.round > before.nodes[rank].latest.round
+      or (@nodes[rank].latest.round == before.nodes[rank].latest.round
         and @nodes[rank].has_voted >= before.nodes[rank].has_voted))
     and every id, _ in @in_flight { before.in_flight.has(id) or sent.has(id) }
 }
 
-// Any two survivors that have returned from a step returned the same flags and casualties.
+// Any two survivors that have returned from a round returned the same flags and casualties.
 pub proof fn survivors_agree(job: Cluster, a: Rank, b: Rank, index: Size) {
   require job.is_alive(a) and index < job.returned[a].size
   require job.is_alive(b) and index < job.returned[b].size
@@ -181,34 +183,34 @@ pub proof fn survivors_agree(job: Cluster, a: Rank, b: Rank, index: Size) {
 }
 
 // Messages can't go round forever: there's a limit on how many any order of events can send.
-pub proof fn messages_are_bounded(job: Cluster, steps: Size) {
-  require every decisions in job.returned { decisions.size <= steps }
-  claim job.sent_count <= job.nodes.size * (2 * job.nodes.size * (steps + 1))
+pub proof fn messages_are_bounded(job: Cluster, rounds: Size) {
+  require every decisions in job.returned { decisions.size <= rounds }
+  claim job.sent_count <= job.nodes.size * (2 * job.nodes.size * (rounds + 1))
 
   prove every rank, process in job.nodes {
-    process.sends_used() <= 2 * job.nodes.size * (steps + 1)
+    process.sends_used() <= 2 * job.nodes.size * (rounds + 1)
   } by {
-    prove job.returned[rank].size <= steps
+    prove job.returned[rank].size <= rounds
 
-    // In each step, a process sends each rank at most one decision and one report.
-    node.sends_are_limited(process, steps)
+    // In each round, a process sends each rank at most one decision and one report.
+    node.sends_are_limited(process, rounds)
   }
 }
 
-// A check that a survivor fails is in every result for that step.
+// A check that a survivor fails is in every result for that round.
 pub proof fn survivors_are_heard(job: Cluster, failure: Failure, rank: Rank) {
   require job.failures.has(failure) and job.is_alive(failure.rank)
   require rank < job.returned.size and 1 <= failure.step <= job.returned[rank].size
   claim job.returned[rank][failure.step - 1].failed.has(failure.check)
 }
 
-// Each process either voted in a step or is on that step's list.
+// Each process either voted in a round or is on that round's list.
 pub proof fn voted_or_listed(job: Cluster, rank: Rank, index: Size, other: Rank) {
   require rank < job.returned.size and index < job.returned[rank].size and other < job.nodes.size
   claim job.votes_cast[other] > index or job.returned[rank][index].casualties.has(other)
 }
 
-// A check is only flagged if a process that failed it in that step got to vote.
+// A check is only flagged if a process that failed it in that round got to vote.
 pub proof fn flags_were_voted(job: Cluster, rank: Rank, index: Size, check: Text) {
   require rank < job.returned.size and index < job.returned[rank].size
   require job.returned[rank][index].failed.has(check)
@@ -251,32 +253,33 @@ pub fn Cluster.survivors(self) -> List<Rank> {
   @crashed.complement(@nodes.size).list()
 }
 
-// A process votes on its next step. Like `notify` and `deliver`, returns the messages that it sent.
+// A process votes on its next round. Like `notify` and `deliver`, returns the messages that it
+// sent.
 pub fn Cluster.vote(edit self, rank: Rank) -> List<MessageId> {
   require @is_alive(rank) and not @nodes[rank].has_voted
   claim @votes_cast == (old @votes_cast).with_item_at(rank, old @votes_cast[rank] + 1)
   claim @has_only_moved(old self, rank, result)
 
-  failed = failed_checks(@failures, rank, @nodes[rank].latest.step + 1)
+  failed = failed_checks(@failures, rank, @nodes[rank].latest.round + 1)
   @nodes[rank].vote(failed)
   @votes_cast[rank] += 1
   @act(rank)
 }
 
-fn failed_checks(failures: [Failure], rank: Rank, step: Int) -> Checks {
+fn failed_checks(failures: [Failure], rank: Rank, round: Int) -> Checks {
   claim every check in result {
     any failure in failures {
-      failure.rank == rank and failure.step == step and failure.check == check
+      failure.rank == rank and failure.step == round and failure.check == check
     }
   }
 
   claim every failure in failures {
-    if failure.rank == rank and failure.step == step { result.has(failure.check) }
+    if failure.rank == rank and failure.step == round { result.has(failure.check) }
   }
 
   var failed = Set<Text>()
   for failure in failures {
-    if failure.rank == rank and failure.step == step { failed.add(failure.check) }
+    if failure.rank == rank and failure.step == round { failed.add(failure.check) }
   }
 
   failed
@@ -310,8 +313,8 @@ pub fn Cluster.deliver(edit self, id: MessageId) -> List<MessageId> {
   rank = message.recipient
   if not @is_alive(rank) { return [] }
 
-  // A survivor voted in any step that's been decided, so it never skips one.
-  prove message.latest.step <= @votes_cast[rank]
+  // A survivor voted in any round that's been decided, so it never skips one.
+  prove message.latest.round <= @votes_cast[rank]
   prove node_is_truthful(@nodes[rank], @failures, @votes_cast, @crashed)
   prove message_is_truthful(message, @failures, @votes_cast, @crashed)
   @nodes[rank].receive(message)
@@ -344,13 +347,13 @@ fn Cluster.act(edit self, rank: Rank) -> List<MessageId> {
     all_keep_their_word(@nodes, @in_flight, @crashed)
   }
 
-  spec finished = @nodes[rank].latest.step
+  spec finished = @nodes[rank].latest.round
   spec earlier = @nodes
   proof none_outruns_a_ready_root(@nodes, @in_flight, @crashed, rank)
   outgoing = @nodes[rank].act()
   record_return(edit @returned[rank], @nodes[rank].latest)
   proof acting_keeps_holds(earlier, @nodes, @in_flight, @crashed, rank)
-  @chosen = proof_only(if @nodes[rank].latest.step > finished { @returned[rank] } else { @chosen })
+  @chosen = proof_only(if @nodes[rank].latest.round > finished { @returned[rank] } else { @chosen })
   var sent = List<MessageId>()
   spec earlier_flight = @in_flight
   for index, message in outgoing {
@@ -387,5 +390,5 @@ fn Cluster.send(edit self, message: Message) -> MessageId {
 }
 
 fn record_return(edit decisions: List<Frozen<Decision>>, latest: Frozen<Decision>) {
-  if latest.step > decisions.size { decisions.push(latest) }
+  if latest.round > decisions.size { decisions.push(latest) }
 }

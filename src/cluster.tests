@@ -24,7 +24,7 @@ fn World.due(self) -> List<Event> {
   var events = List<Event>()
   for rank in @job.survivors() {
     process = @job.nodes[rank]
-    if not process.has_voted and process.latest.step < @steps { events.push(:vote(rank)) }
+    if not process.has_voted and process.latest.round < @steps { events.push(:vote(rank)) }
     for casualty in @job.crashed.iter() {
       if not process.dead.has(casualty) { events.push(:notify(rank, casualty)) }
     }
@@ -63,7 +63,7 @@ fn World.apply(edit self, event: Event) {
 fn checks_key(checks: Checks) -> Text { checks.keys().sorted().join(",") }
 
 fn decision_key(decision: Decision) -> Text {
-  "{decision.step} {checks_key(decision.failed)} {decision.casualties}"
+  "{decision.round} {checks_key(decision.failed)} {decision.casualties}"
 }
 
 // Two worlds with the same key have the same futures.

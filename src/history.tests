@@ -71,7 +71,7 @@ fn Replay.follow(edit self, tick: Tick, happening: Happening) {
     :carried(parcel, fate) => @carry(parcel, fate)
     :returned(rank, decision) => {
       expect @job.returned[rank].last() == decision
-      @record.returns[(rank, decision.step)] = @now
+      @record.returns[(rank, decision.round)] = @now
     }
   }
 }
@@ -98,7 +98,7 @@ fn Replay.carry(edit self, parcel: Parcel, fate: Fate) {
     end: @now,
     fate,
     outlived_sender: @job.crashed.has(message.sender),
-    recipient_finished: recipient.latest.step,
+    recipient_finished: recipient.latest.round,
   })
 
   if fate is :lost { return @job.lose(ids[0]) }

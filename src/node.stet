@@ -9,11 +9,12 @@ import ./tree { Rank, are_linked, is_lowest, is_under, leads }
 // The flags of a vote: the names of the checks that failed.
 pub type Checks = Set<Text>
 
-// What a step came to. Steps count from 1, and every process starts with an empty step 0.
+// What a round came to. A round is one whole vote. They count from 1 through the whole job, and
+// every process starts with an empty round 0.
 pub data Decision {
-  step: Size,
+  round: Size,
   failed: Checks,
-  casualties: BitSet,  // Includes those of earlier steps.
+  casualties: BitSet,  // Includes those of earlier rounds.
 }
 
 // Every message carries all that its sender knows, so messages may arrive in any order.
@@ -22,7 +23,7 @@ pub data Message {
   recipient: Rank,
   dead: BitSet,
   latest: Frozen<Decision>,
-  // In a report to a parent, the whole subtree's flags for the step after `latest`.
+  // In a report to a parent, the whole subtree's flags for the round after `latest`.
   votes: Checks?,
 }
 
@@ -31,12 +32,12 @@ pub type Node {
   pub readonly size: Size,
   pub readonly dead: BitSet = BitSet.new(),
 
-  // One decision is enough. Every survivor voted in its step, and so had finished the one before.
+  // One decision is enough. Every survivor voted in its round, and so had finished the one before.
   pub readonly latest: Frozen<Decision>,
   // The neighbors that have `latest`, or have been sent it.
   pub readonly informed: Set<Rank> = Set(),
 
-  // The vote on the step after `latest`.
+  // The vote on the round after `latest`.
   pub readonly has_voted: Bool = false,
   pub readonly failed: Checks = Set(),
   pub readonly heard: Set<Rank> = Set(),  // The children whose reports are in `failed`.
@@ -65,7 +66,7 @@ pub spec fn Node.has_all_votes(self) -> Bool {
 // tally.
 pub spec fn Node.is_settled(self) -> Bool {
   (every other in 0..@size {
-    if @latest.step > 0 and are_linked(@dead, @rank, other) and not @dead.has(other) {
+    if @latest.round > 0 and are_linked(@dead, @rank, other) and not @dead.has(other) {
       @informed.has(other)
     }
   })
@@ -77,13 +78,13 @@ pub spec fn Node.is_settled(self) -> Bool {
 // Since `before`, it has only marked a neighbor as informed or reported to if `sent` bears that
 // out.
 pub spec fn Node.has_really_sent(self, before: Node, sent: [Message]) -> Bool {
-  is_same_step = @latest.step == before.latest.step
+  is_same_round = @latest.round == before.latest.round
   (every other in @informed {
-    (is_same_step and before.informed.has(other))
+    (is_same_round and before.informed.has(other))
       or any message in sent { message.recipient == other }
   })
     and if @reported_to is some(above) {
-      (is_same_step and before.reported_to == above)
+      (is_same_round and before.reported_to == above)
         or any message in sent { message.recipient == above and message.votes is not none }
     }
 }
@@ -106,7 +107,7 @@ pub spec fn Node.may_send(self, message: Message) -> Bool {
 pub spec fn Node.has_decided_since(self, before: Node) -> Bool {
   is_lowest(before.dead, before.rank)
     and before.has_heard_all_under(0)
-    and @latest.step == before.latest.step + 1
+    and @latest.round == before.latest.round + 1
     and identical(@latest.failed, before.failed)
     and identical(@latest.casualties, before.dead)
     and not @has_voted
@@ -124,23 +125,23 @@ pub spec fn Node.has_only_sent_since(self, before: Node) -> Bool {
 
 // Since `before`, it has at most adopted the message's decision, and counted its report.
 pub spec fn Node.has_received_since(self, before: Node, message: Message) -> Bool {
-  step = @latest.step
-  is_adopted = not before.dead.has(message.sender) and message.latest.step > before.latest.step
+  round = @latest.round
+  is_adopted = not before.dead.has(message.sender) and message.latest.round > before.latest.round
   remembers_deaths = every rank: Int { not before.dead.has(rank) or @dead.has(rank) }
   remembers_deaths
-    and step == (if is_adopted { message.latest.step } else { before.latest.step })
+    and round == (if is_adopted { message.latest.round } else { before.latest.round })
     and every child in @heard {
-      (before.heard.has(child) and step == before.latest.step)
-        or (child == message.sender and message.votes is not none and step == message.latest.step)
+      (before.heard.has(child) and round == before.latest.round)
+        or (child == message.sender and message.votes is not none and round == message.latest.round)
     }
 }
 
 pub fn Node.new(rank: Rank, size: Size) -> Node {
-  start = Decision { step: 0, failed: Set(), casualties: BitSet.new() }
+  start = Decision { round: 0, failed: Set(), casualties: BitSet.new() }
   Node { rank, size, latest: Frozen.of(start) }
 }
 
-// Contributes this process's own flags to the step after `latest`.
+// Contributes this process's own flags to the round after `latest`.
 pub fn Node.vote(edit self, failed: Checks) {
   require not @has_voted
 
@@ -159,11 +160,11 @@ pub fn Node.receive(edit self, message: Message) {
   if @dead.has(message.sender) { return }
 
   @dead.add_all(message.dead)
-  if message.latest.step > @latest.step { @finish(message.latest) }
+  if message.latest.round > @latest.round { @finish(message.latest) }
   proof sends_stay_used(old self, self)
 
   // A sender that's behind is a neighbor, so `act` sends it the decision that it lacks.
-  if message.latest.step < @latest.step { return }
+  if message.latest.round < @latest.round { return }
 
   @informed.add(message.sender)
   if message.votes is some(votes) {
@@ -202,7 +203,7 @@ pub fn Node.act(edit self) -> List<Message> {
 
     @inform(above, edit outgoing)
   } else if has_all_votes {
-    @finish(Frozen.of(Decision { step: @latest.step + 1, failed: @failed, casualties: @dead }))
+    @finish(Frozen.of(Decision { round: @latest.round + 1, failed: @failed, casualties: @dead }))
   }
 
   spec settled = self
@@ -210,7 +211,7 @@ pub fn Node.act(edit self) -> List<Message> {
     invariant (old self).sends_used() + (if @rank < @size { outgoing.size } else { 0 })
       <= @sends_used()
     invariant every other in settled.informed { @informed.has(other) }
-    invariant every other in children[..index] { @latest.step == 0 or @informed.has(other) }
+    invariant every other in children[..index] { @latest.round == 0 or @informed.has(other) }
     invariant if @rank < @size {
       every message in outgoing { settled.may_send(message) }
     }
@@ -226,7 +227,7 @@ fn Node.inform(edit self, neighbor: Rank, edit outgoing: List<Message>) {
     outgoing.size - old outgoing.size <= @sends_used() - (old self).sends_used()
   }
 
-  if @latest.step > 0 and @informed.add(neighbor) { outgoing.push(@message_to(neighbor, none)) }
+  if @latest.round > 0 and @informed.add(neighbor) { outgoing.push(@message_to(neighbor, none)) }
   proof one_send_is_used(old self, self, neighbor)
 }
 
@@ -235,7 +236,7 @@ fn Node.message_to(self, recipient: Rank, take votes: Checks?) -> Message {
 }
 
 fn Node.finish(edit self, take decision: Frozen<Decision>) {
-  proved require decision.step > @latest.step
+  proved require decision.round > @latest.round
 
   @latest = decision
   @informed.clear()

@@ -16,7 +16,7 @@ fn Node.tell(edit self, edit recipient: Node) {
 test "a lone process decides as soon as it votes" {
   var node = voter(0, 1, ["mass"])
   expect node.act().is_empty()
-  expect node.latest.step == 1 and node.latest.failed.keys() == ["mass"]
+  expect node.latest.round == 1 and node.latest.failed.keys() == ["mass"]
 }
 
 test "a process reports once, when it and its children have voted" {
@@ -42,7 +42,7 @@ test "a parent waits for a dead child's children, and lists the child" {
   var root = voter(0, 4), leaf = voter(3, 4, ["cfl"])
   root.notice(1)
   root.notice(2)
-  expect root.act().is_empty() and root.latest.step == 0
+  expect root.act().is_empty() and root.latest.round == 0
 
   leaf.notice(1)
   leaf.tell(edit root)
@@ -62,11 +62,11 @@ test "a replacement root adopts a decision that reached one survivor" {
   var (root, left, right) = ready_trio()
   root.tell(edit right)
   left.notice(0)
-  expect left.act().is_empty() and left.latest.step == 0
+  expect left.act().is_empty() and left.latest.round == 0
 
   right.notice(0)
   right.tell(edit left)
-  expect left.latest.step == 1
+  expect left.latest.round == 1
   expect left.latest.failed.keys() == ["energy"] and left.latest.casualties.is_empty()
 }
 
@@ -75,10 +75,10 @@ test "a decision that arrives after its sender's crash notice is ignored" {
   right.notice(0)
   right.tell(edit left)
   root.tell(edit right)
-  expect right.latest.step == 0
+  expect right.latest.round == 0
 
   left.tell(edit right)
-  expect right.latest.step == 1
+  expect right.latest.round == 1
   expect right.latest.failed.is_empty() and right.latest.casualties.list() == [0]
 }
 
@@ -89,5 +89,5 @@ test "a process that has moved on still answers an orphan who asks" {
   right.notice(0)
   right.tell(edit left)
   left.tell(edit right)
-  expect right.latest.step == 1 and right.latest.failed.keys() == ["energy"]
+  expect right.latest.round == 1 and right.latest.failed.keys() == ["energy"]
 }

@@ -14,17 +14,17 @@ pub fn expect_safe(job: Cluster, failures: [Failure]) {
   }
 
   for index, decision in agreed {
-    expect decision.step == index + 1
+    expect decision.round == index + 1
     expect job.crashed.has_all(decision.casualties)
     if index > 0 {
       expect decision.casualties.has_all(agreed[index - 1].casualties)
     }
 
-    in_step = failures.filter(failure => failure.step == decision.step)
-    voted = in_step.filter(failure => job.votes_cast[failure.rank] >= decision.step)
+    in_step = failures.filter(failure => failure.step == decision.round)
+    voted = in_step.filter(failure => job.votes_cast[failure.rank] >= decision.round)
     expect decision.failed.all(check => voted.any(failure => failure.check == check))
     for rank, count in job.votes_cast {
-      expect count >= decision.step or decision.casualties.has(rank)
+      expect count >= decision.round or decision.casualties.has(rank)
     }
 
     for failure in in_step {

@@ -16,8 +16,8 @@ pub fn agreed(simulation: Simulation) -> Text? {
 
   var output = ""
   for index, decision in decisions {
-    cost = simulation.costs[decision.step]
-    output.add("step {decision.step}: {verdict(decisions, index)}\n")
+    cost = simulation.costs[decision.round]
+    output.add("step {decision.round}: {verdict(decisions, index)}\n")
     output.add("  failed checks: {flags(decision.failed)}\n")
     output.add("  casualties:    {ranges(decision.casualties)}\n")
     output.add("  message depth: {cost.depth}, done at tick {cost.end}\n")

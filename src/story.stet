@@ -9,7 +9,7 @@ pub type Parcel { sender: Rank, recipient: Rank, step: Size, is_report: Bool }
 
 pub fn Parcel.of(message: Message) -> Parcel {
   is_report = message.votes is not none
-  step = if is_report { message.latest.step + 1 } else { message.latest.step }
+  step = if is_report { message.latest.round + 1 } else { message.latest.round }
   Parcel { sender: message.sender, recipient: message.recipient, step, is_report }
 }
 
@@ -30,7 +30,7 @@ pub fn line(tick: Tick, happening: Happening) -> Text {
     :carried(parcel, fate) => journey(parcel, fate)
     :returned(rank, decision) => {
       outcome = "failed checks {flags(decision.failed)}, casualties {ranges(decision.casualties)}"
-      "{rank} returns from step {decision.step}: {outcome}"
+      "{rank} returns from step {decision.round}: {outcome}"
     }
   }
 

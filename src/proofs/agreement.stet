@@ -1,5 +1,5 @@
-// Why survivors agree. A subtree that has reported to a living process can't finish the step until
-// that process does. So when a root has every report and decides, any earlier decision on the step
+// Why survivors agree. A subtree that has reported to a living process can't finish the round until
+// that process does. So when a root has every report and decides, any earlier decision on the round
 // is held only by the dead, or is in messages that will be ignored, and it's safe to replace.
 part of cluster
 
@@ -8,7 +8,7 @@ spec fn none_outruns_an_ancestor(nodes: [Node], crashed: BitSet) -> Bool {
   every rank in 0..nodes.size {
     every ancestor in 0..nodes.size {
       if is_under(rank, ancestor) and not crashed.has(ancestor) {
-        nodes[rank].latest.step <= nodes[ancestor].latest.step
+        nodes[rank].latest.round <= nodes[ancestor].latest.round
       }
     }
   }
@@ -18,27 +18,28 @@ spec fn would_accept(nodes: [Node], message: Message) -> Bool {
   message.recipient < nodes.size and not nodes[message.recipient].dead.has(message.sender)
 }
 
-// Nobody under `top` has a decision that's later than `step`, or would accept one that's in flight.
-spec fn is_held(top: Int, step: Int, nodes: [Node], in_flight: Map<MessageId, Message>) -> Bool {
+// Nobody under `top` has a decision that's later than `round`, or would accept one that's in
+// flight.
+spec fn is_held(top: Int, round: Int, nodes: [Node], in_flight: Map<MessageId, Message>) -> Bool {
   (every rank in 0..nodes.size {
-    if is_under(rank, top) { nodes[rank].latest.step <= step }
+    if is_under(rank, top) { nodes[rank].latest.round <= round }
   })
     and every _, message in in_flight {
       if is_under(message.recipient, top) and would_accept(nodes, message) {
-        message.latest.step <= step
+        message.latest.round <= round
       }
     }
 }
 
-// It's a report, to a living process that hasn't finished the step that it's about.
+// It's a report, to a living process that hasn't finished the round that it's about.
 spec fn is_awaited(report: Message, nodes: [Node], crashed: BitSet) -> Bool {
   report.votes is not none
     and report.recipient < nodes.size
     and not crashed.has(report.recipient)
-    and nodes[report.recipient].latest.step <= report.latest.step
+    and nodes[report.recipient].latest.round <= report.latest.round
 }
 
-// A subtree is held from when it sends a report until the recipient finishes that step or dies.
+// A subtree is held from when it sends a report until the recipient finishes that round or dies.
 spec fn reporters_are_held(
   nodes: [Node],
   in_flight: Map<MessageId, Message>,
@@ -46,12 +47,12 @@ spec fn reporters_are_held(
 ) -> Bool {
   (every leader in 0..nodes.size {
     every child in nodes[leader].heard {
-      if not crashed.has(leader) { is_held(child, nodes[leader].latest.step, nodes, in_flight) }
+      if not crashed.has(leader) { is_held(child, nodes[leader].latest.round, nodes, in_flight) }
     }
   })
     and every _, report in in_flight {
       if is_awaited(report, nodes, crashed) {
-        is_held(report.sender, report.latest.step, nodes, in_flight)
+        is_held(report.sender, report.latest.round, nodes, in_flight)
       }
     }
 }
@@ -73,11 +74,11 @@ spec fn follows_the_chosen(
     if not crashed.has(rank) { starts(decisions, chosen) }
   })
     and every _, message in in_flight {
-      step = message.latest.step
+      round = message.latest.round
       if would_accept(nodes, message)
           and not crashed.has(message.recipient)
-          and step > nodes[message.recipient].latest.step {
-        step <= chosen.size and identical(message.latest, chosen[step - 1])
+          and round > nodes[message.recipient].latest.round {
+        round <= chosen.size and identical(message.latest, chosen[round - 1])
       }
     }
 }
@@ -101,7 +102,7 @@ proof fn stays_held(
   sent: Message,
   leader: Int,
   top: Int,
-  step: Int,
+  round: Int,
 ) {
   require every id, message in now {
     identical(message, sent) or identical(earlier.get(id), some(message))
@@ -109,9 +110,9 @@ proof fn stays_held(
 
   require message_keeps_pace(sent, nodes, crashed) and not crashed.has(sent.sender)
   require leads(crashed, leader, top) and not crashed.has(leader)
-  require leader < nodes.size and nodes[leader].latest.step <= step
-  require is_held(top, step, nodes, earlier)
-  claim is_held(top, step, nodes, now)
+  require leader < nodes.size and nodes[leader].latest.round <= round
+  require is_held(top, round, nodes, earlier)
+  claim is_held(top, round, nodes, now)
 }
 
 // Once a process has moved on to a living leader that's no further on, its subtree is held.
@@ -124,10 +125,10 @@ proof fn becomes_held(
 ) {
   require top < nodes.size and leads(nodes[top].dead, leader, top) and leads(crashed, leader, top)
   require not crashed.has(leader) and not crashed.has(top)
-  require nodes[leader].latest.step <= nodes[top].latest.step
+  require nodes[leader].latest.round <= nodes[top].latest.round
   require none_outruns_an_ancestor(nodes, crashed)
   require every _, message in in_flight { message_keeps_pace(message, nodes, crashed) }
-  claim is_held(top, nodes[top].latest.step, nodes, in_flight)
+  claim is_held(top, nodes[top].latest.round, nodes, in_flight)
 }
 
 proof fn sending_keeps_holds(
@@ -142,7 +143,7 @@ proof fn sending_keeps_holds(
   }
 
   require message_keeps_pace(sent, nodes, crashed) and not crashed.has(sent.sender)
-  require sent.latest.step == nodes[sent.sender].latest.step
+  require sent.latest.round == nodes[sent.sender].latest.round
   require if sent.votes is not none { leads(nodes[sent.sender].dead, sent.recipient, sent.sender) }
   require links_are_sound(nodes, earlier, crashed) and none_outruns_an_ancestor(nodes, crashed)
   require reporters_are_held(nodes, earlier, crashed)
@@ -151,17 +152,19 @@ proof fn sending_keeps_holds(
   // The subtrees whose reports have been counted stay held.
   prove every leader in 0..nodes.size {
     every child in nodes[leader].heard {
-      if not crashed.has(leader) { is_held(child, nodes[leader].latest.step, nodes, now) }
+      if not crashed.has(leader) { is_held(child, nodes[leader].latest.round, nodes, now) }
     }
   } by {
     if not crashed.has(leader) {
       // `sent` brings them nothing new.
-      stays_held(nodes, earlier, now, crashed, sent, leader, child, nodes[leader].latest.step)
+      stays_held(nodes, earlier, now, crashed, sent, leader, child, nodes[leader].latest.round)
     }
   }
 
   prove every _, report in now {
-    if is_awaited(report, nodes, crashed) { is_held(report.sender, report.latest.step, nodes, now) }
+    if is_awaited(report, nodes, crashed) {
+      is_held(report.sender, report.latest.round, nodes, now)
+    }
   } by {
     if identical(report, sent) {
       becomes_held(nodes, earlier, crashed, sent.recipient, sent.sender)
@@ -169,12 +172,12 @@ proof fn sending_keeps_holds(
 
     // Whether its report is new or old, the subtree stays held with `sent` in flight.
     stays_held(
-      nodes, earlier, now, crashed, sent, report.recipient, report.sender, report.latest.step,
+      nodes, earlier, now, crashed, sent, report.recipient, report.sender, report.latest.round,
     )
   }
 }
 
-// When a root has every report, no survivor has a decision on that step, or would accept one.
+// When a root has every report, no survivor has a decision on that round, or would accept one.
 proof fn none_outruns_a_ready_root(
   nodes: [Node],
   in_flight: Map<MessageId, Message>,
@@ -187,11 +190,11 @@ proof fn none_outruns_a_ready_root(
     and reporters_are_held(nodes, in_flight, crashed)
   claim if nodes[root].has_heard_all_under(0) {
     (every rank in 0..nodes.size {
-      crashed.has(rank) or nodes[rank].latest.step <= nodes[root].latest.step
+      crashed.has(rank) or nodes[rank].latest.round <= nodes[root].latest.round
     })
       and every _, message in in_flight {
         if would_accept(nodes, message) and not crashed.has(message.recipient) {
-          message.latest.step <= nodes[root].latest.step
+          message.latest.round <= nodes[root].latest.round
         }
       }
   }
@@ -236,8 +239,8 @@ proof fn receiving_keeps_holds(
   claim reporters_are_held(now, in_flight, crashed)
 
   prove every top: Size {
-    every step: Size {
-      if is_held(top, step, earlier, earlier_flight) { is_held(top, step, now, in_flight) }
+    every round: Size {
+      if is_held(top, round, earlier, earlier_flight) { is_held(top, round, now, in_flight) }
     }
   }
 }

@@ -2,20 +2,20 @@
 // that it covers.
 part of cluster
 
-// Apart from those known to be dead, all under `top` voted in the step, and their flags are in.
+// Apart from those known to be dead, all under `top` voted in the round, and their flags are in.
 spec fn counts_subtree(
   failed: Checks,
   dead: BitSet,
   top: Int,
-  step: Int,
+  round: Int,
   failures: [Failure],
   votes_cast: [Size],
 ) -> Bool {
   (every rank, count in votes_cast {
-    if is_under(rank, top) { count >= step or dead.has(rank) }
+    if is_under(rank, top) { count >= round or dead.has(rank) }
   })
     and every failure in failures {
-      if failure.step == step and failure.rank < votes_cast.size and is_under(failure.rank, top) {
+      if failure.step == round and failure.rank < votes_cast.size and is_under(failure.rank, top) {
         failed.has(failure.check) or dead.has(failure.rank)
       }
     }
@@ -27,20 +27,20 @@ spec fn node_is_truthful(
   votes_cast: [Size],
   crashed: BitSet,
 ) -> Bool {
-  step = process.latest.step + 1
+  round = process.latest.round + 1
   process.rank < votes_cast.size
-    and votes_cast[process.rank] == (if process.has_voted { step } else { step - 1 })
+    and votes_cast[process.rank] == (if process.has_voted { round } else { round - 1 })
     and is_within(process.latest.casualties, process.dead)
     and is_within(process.dead, crashed)
     and is_right(process.latest, failures, votes_cast, crashed)
-    and invents_nothing(process.failed, failures, votes_cast, step)
+    and invents_nothing(process.failed, failures, votes_cast, round)
     and every failure in failures {
-      if process.has_voted and failure.step == step and failure.rank == process.rank {
+      if process.has_voted and failure.step == round and failure.rank == process.rank {
         process.failed.has(failure.check)
       }
     }
     and every child in process.heard {
-      counts_subtree(process.failed, process.dead, child, step, failures, votes_cast)
+      counts_subtree(process.failed, process.dead, child, round, failures, votes_cast)
     }
 }
 
@@ -50,14 +50,14 @@ spec fn message_is_truthful(
   votes_cast: [Size],
   crashed: BitSet,
 ) -> Bool {
-  step = message.latest.step + 1
+  round = message.latest.round + 1
   message.sender < votes_cast.size
     and message.recipient < votes_cast.size
     and is_within(message.latest.casualties, message.dead)
     and is_within(message.dead, crashed)
     and is_right(message.latest, failures, votes_cast, crashed)
     and if message.votes is some(votes) {
-      invents_nothing(votes, failures, votes_cast, step)
-        and counts_subtree(votes, message.dead, message.sender, step, failures, votes_cast)
+      invents_nothing(votes, failures, votes_cast, round)
+        and counts_subtree(votes, message.dead, message.sender, round, failures, votes_cast)
     }
 }

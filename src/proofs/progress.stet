@@ -2,17 +2,17 @@
 // neighbor has either been taken in or is still in flight.
 part of cluster
 
-// `process` has finished `step`. For a report, it has also counted `sender`'s, or no longer needs
+// `process` has finished `round`. For a report, it has also counted `sender`'s, or no longer needs
 // it.
-spec fn has_taken_in(process: Node, sender: Int, step: Int, is_report: Bool) -> Bool {
-  process.latest.step > step
-    or (process.latest.step == step and (not is_report or process.heard.has(sender)))
+spec fn has_taken_in(process: Node, sender: Int, round: Int, is_report: Bool) -> Bool {
+  process.latest.round > round
+    or (process.latest.round == round and (not is_report or process.heard.has(sender)))
 }
 
 spec fn is_coming(
   sender: Size,
   recipient: Size,
-  step: Size,
+  round: Size,
   is_report: Bool,
   nodes: [Node],
   in_flight: Map<MessageId, Message>,
@@ -21,11 +21,11 @@ spec fn is_coming(
   recipient >= nodes.size
     or crashed.has(sender)
     or crashed.has(recipient)
-    or has_taken_in(nodes[recipient], sender, step, is_report)
+    or has_taken_in(nodes[recipient], sender, round, is_report)
     or any _, message in in_flight {
       message.sender == sender
         and message.recipient == recipient
-        and message.latest.step == step
+        and message.latest.round == round
         and (not is_report or message.votes is not none)
     }
 }
@@ -36,12 +36,12 @@ spec fn keeps_its_word(
   in_flight: Map<MessageId, Message>,
   crashed: BitSet,
 ) -> Bool {
-  step = process.latest.step
+  round = process.latest.round
   (every other in process.informed {
-    is_coming(process.rank, other, step, false, nodes, in_flight, crashed)
+    is_coming(process.rank, other, round, false, nodes, in_flight, crashed)
   })
     and if process.reported_to is some(above) {
-      is_coming(process.rank, above, step, true, nodes, in_flight, crashed)
+      is_coming(process.rank, above, round, true, nodes, in_flight, crashed)
     }
 }
 
@@ -59,8 +59,8 @@ spec fn sends_used(nodes: [Node]) -> Int { nodes.sum(process => process.sends_us
 // A process only moves on, and until it does, it forgets no report.
 spec fn has_moved_on(earlier: Node, now: Node) -> Bool {
   now.rank == earlier.rank
-    and now.latest.step >= earlier.latest.step
-    and (now.latest.step > earlier.latest.step
+    and now.latest.round >= earlier.latest.round
+    and (now.latest.round > earlier.latest.round
       or every child in earlier.heard { now.heard.has(child) })
 }
 
@@ -74,9 +74,9 @@ spec fn is_still_coming(
   every sender in earlier {
     every recipient: Rank {
       every is_report: Bool {
-        step = sender.latest.step
-        if is_coming(sender.rank, recipient, step, is_report, earlier, earlier_flight, crashed) {
-          is_coming(sender.rank, recipient, step, is_report, now, in_flight, crashed)
+        round = sender.latest.round
+        if is_coming(sender.rank, recipient, round, is_report, earlier, earlier_flight, crashed) {
+          is_coming(sender.rank, recipient, round, is_report, now, in_flight, crashed)
         }
       }
     }
@@ -104,18 +104,18 @@ proof fn receiving_keeps_words(
   require identical(now, earlier.with_item_at(rank, now[rank]))
     and has_moved_on(earlier[rank], now[rank])
   require crashed.has(message.sender)
-    or has_taken_in(now[rank], message.sender, message.latest.step, message.votes is not none)
+    or has_taken_in(now[rank], message.sender, message.latest.round, message.votes is not none)
 
   // It has marked nobody but the sender, who needs no telling.
-  spec is_same_step = now[rank].latest.step == earlier[rank].latest.step
+  spec is_same_round = now[rank].latest.round == earlier[rank].latest.round
 
   require every other in now[rank].informed {
-    (is_same_step and earlier[rank].informed.has(other))
-      or (other < now.size and now[other].latest.step >= now[rank].latest.step)
+    (is_same_round and earlier[rank].informed.has(other))
+      or (other < now.size and now[other].latest.round >= now[rank].latest.round)
   }
 
   require now[rank].reported_to is none
-    or (is_same_step and now[rank].reported_to == earlier[rank].reported_to)
+    or (is_same_round and now[rank].reported_to == earlier[rank].reported_to)
 
   claim if all_keep_their_word(earlier, earlier_flight, crashed) {
     all_keep_their_word(now, in_flight, crashed)
@@ -143,7 +143,7 @@ proof fn acting_keeps_words(
   require every index, message in outgoing {
     identical(in_flight.get(ids[index]), some(message))
       and message.sender == now[rank].rank
-      and message.latest.step == now[rank].latest.step
+      and message.latest.round == now[rank].latest.round
   }
 
   claim if all_keep_their_word(earlier, earlier_flight, crashed) {
@@ -153,32 +153,32 @@ proof fn acting_keeps_words(
   prove is_still_coming(earlier, now, earlier_flight, in_flight, crashed)
 }
 
-proof fn neighbor_is_not_behind(job: Cluster, steps: Int, rank: Rank, other: Rank) {
-  require job.is_on_track() and job.has_nothing_due(steps)
+proof fn neighbor_is_not_behind(job: Cluster, rounds: Int, rank: Rank, other: Rank) {
+  require job.is_on_track() and job.has_nothing_due(rounds)
   require job.is_alive(rank) and job.is_alive(other) and are_linked(job.crashed, rank, other)
-  claim job.nodes[rank].latest.step <= job.nodes[other].latest.step
+  claim job.nodes[rank].latest.round <= job.nodes[other].latest.round
 
   // It knows of every death, so it has informed this neighbor, and nothing is still on its way.
   spec process = job.nodes[rank]
   prove are_linked(process.dead, rank, other) and not process.dead.has(other)
-  prove process.latest.step == 0 or process.informed.has(other)
+  prove process.latest.round == 0 or process.informed.has(other)
   prove keeps_its_word(process, job.nodes, job.in_flight, job.crashed)
 }
 
-// Once the network is quiet, neighbors have finished the same steps.
-proof fn neighbors_are_level(job: Cluster, steps: Int, leader: Rank, child: Rank) {
-  require job.is_on_track() and job.has_nothing_due(steps)
+// Once the network is quiet, neighbors have finished the same rounds.
+proof fn neighbors_are_level(job: Cluster, rounds: Int, leader: Rank, child: Rank) {
+  require job.is_on_track() and job.has_nothing_due(rounds)
   require job.is_alive(leader) and job.is_alive(child) and leads(job.crashed, leader, child)
-  claim job.nodes[leader].latest.step == job.nodes[child].latest.step
+  claim job.nodes[leader].latest.round == job.nodes[child].latest.round
 
-  neighbor_is_not_behind(job, steps, leader, child)
-  neighbor_is_not_behind(job, steps, child, leader)
+  neighbor_is_not_behind(job, rounds, leader, child)
+  neighbor_is_not_behind(job, rounds, child, leader)
 }
 
-// From the leaves up, a survivor that's still in a step would have all of its children's reports.
-proof fn stuck_has_all_votes(job: Cluster, steps: Int, rank: Rank) {
-  require job.is_on_track() and job.has_nothing_due(steps)
-  require job.is_alive(rank) and job.nodes[rank].latest.step < steps
+// From the leaves up, a survivor that's still in a round would have all of its children's reports.
+proof fn stuck_has_all_votes(job: Cluster, rounds: Int, rank: Rank) {
+  require job.is_on_track() and job.has_nothing_due(rounds)
+  require job.is_alive(rank) and job.nodes[rank].latest.round < rounds
   claim job.nodes[rank].has_all_votes()
   decreases job.nodes.size - rank
 
@@ -187,8 +187,8 @@ proof fn stuck_has_all_votes(job: Cluster, steps: Int, rank: Rank) {
       job.nodes[rank].heard.has(child)
     }
   } by {
-    neighbors_are_level(job, steps, rank, child)
-    stuck_has_all_votes(job, steps, child)
+    neighbors_are_level(job, rounds, rank, child)
+    stuck_has_all_votes(job, rounds, child)
 
     // The child is settled, so it has reported, and the report is no longer in flight.
     prove job.nodes[child].reported_to == rank
@@ -196,16 +196,16 @@ proof fn stuck_has_all_votes(job: Cluster, steps: Int, rank: Rank) {
 }
 
 // So it would have reported to a lower survivor that's stuck too, and there can't always be one.
-proof fn none_is_stuck(job: Cluster, steps: Int, rank: Rank) {
-  require job.is_on_track() and job.has_nothing_due(steps) and job.is_alive(rank)
-  claim job.nodes[rank].latest.step >= steps
+proof fn none_is_stuck(job: Cluster, rounds: Int, rank: Rank) {
+  require job.is_on_track() and job.has_nothing_due(rounds) and job.is_alive(rank)
+  claim job.nodes[rank].latest.round >= rounds
   decreases rank
 
-  if job.nodes[rank].latest.step < steps {
-    stuck_has_all_votes(job, steps, rank)
+  if job.nodes[rank].latest.round < rounds {
+    stuck_has_all_votes(job, rounds, rank)
     if job.nodes[rank].reported_to is some(above) {
-      neighbors_are_level(job, steps, above, rank)
-      none_is_stuck(job, steps, above)
+      neighbors_are_level(job, rounds, above, rank)
+      none_is_stuck(job, rounds, above)
     }
   }
 }

@@ -4,7 +4,7 @@ part of simulator
 spec fn is_due(event: Event, job: Cluster, steps: Int) -> Bool {
   match event {
     :vote(rank) =>
-      job.is_alive(rank) and not job.nodes[rank].has_voted and job.nodes[rank].latest.step < steps
+      job.is_alive(rank) and not job.nodes[rank].has_voted and job.nodes[rank].latest.round < steps
     :notice(rank, casualty) =>
       job.is_alive(rank) and job.crashed.has(casualty) and not job.nodes[rank].dead.has(casualty)
     :arrival(id) => job.in_flight.has(id)

@@ -1,8 +1,8 @@
-// Why messages can't go round forever: in a step, a process informs each rank at most once, and
+// Why messages can't go round forever: in a round, a process informs each rank at most once, and
 // reports to each at most once.
 part of node
 
-// How many of its two messages to `other` it can no longer send in this step.
+// How many of its two messages to `other` it can no longer send in this round.
 spec fn Node.used_on(self, other: Int) -> Int {
   is_informed = Rank.of(other) is some(rank) and @informed.has(rank)
   Int(is_informed) + Int(@dead.has(other) or (@reported_to is some(above) and above == other))
@@ -18,12 +18,12 @@ spec fn Node.used_below(self, limit: Int) -> Int {
 pub spec fn Node.sends_used(self) -> Int {
   opaque
 
-  2 * @size * @latest.step + @used_below(@size)
+  2 * @size * @latest.round + @used_below(@size)
 }
 
-pub proof fn sends_are_limited(process: Node, steps: Size) {
-  require process.latest.step <= steps
-  claim 0 <= process.sends_used() <= 2 * process.size * (steps + 1)
+pub proof fn sends_are_limited(process: Node, rounds: Size) {
+  require process.latest.round <= rounds
+  claim 0 <= process.sends_used() <= 2 * process.size * (rounds + 1)
 }
 
 proof fn used_adds_up(earlier: Node, now: Node, limit: Int) {
@@ -36,16 +36,16 @@ proof fn used_adds_up(earlier: Node, now: Node, limit: Int) {
   if limit > 0 { used_adds_up(earlier, now, limit - 1) }
 }
 
-// Nothing is freed until the step ends, and a new step counts the last one as all used.
+// Nothing is freed until the round ends, and a new round counts the last one as all used.
 proof fn sends_stay_used(earlier: Node, now: Node) {
-  require earlier.size == now.size and earlier.latest.step <= now.latest.step
-  require earlier.latest.step < now.latest.step
+  require earlier.size == now.size and earlier.latest.round <= now.latest.round
+  require earlier.latest.round < now.latest.round
     or every other in 0..now.size { earlier.used_on(other) <= now.used_on(other) }
   claim earlier.sends_used() <= now.sends_used()
 }
 
 proof fn one_send_is_used(earlier: Node, now: Node, recipient: Rank) {
-  require earlier.size == now.size and earlier.latest.step == now.latest.step
+  require earlier.size == now.size and earlier.latest.round == now.latest.round
   require every other in 0..now.size { earlier.used_on(other) <= now.used_on(other) }
   claim if recipient < now.size and earlier.used_on(recipient) < now.used_on(recipient) {
     earlier.sends_used() < now.sends_used()
