@@ -8,16 +8,16 @@ import ./tree { Rank }
 data Stamp { decision: Size, votes: Size }
 
 pub type DepthMeter {
-  depths: List<List<Size>>,  // By rank, and then by round.
+  depths: List<List<Size>>,  // By rank, and then by round, as far as messages have reached it.
   stamps: Map<MessageId, Stamp> = Map(),
 }
 
-pub fn DepthMeter.new(size: Size, rounds: Size) -> DepthMeter {
-  // There's room for round 0, and for the round that would follow the last.
-  DepthMeter { depths: List.filled(size, List.filled(rounds + 2, Size(0))) }
+pub fn DepthMeter.new(size: Size) -> DepthMeter {
+  DepthMeter { depths: List.filled(size, List<Size>()) }
 }
 
-pub fn DepthMeter.depth(self, rank: Rank, round: Size) -> Size { @depths[rank][round] }
+// A process that has got none of a round's messages is at depth 0.
+pub fn DepthMeter.depth(self, rank: Rank, round: Size) -> Size { @depths[rank].get(round) else 0 }
 
 pub fn DepthMeter.sent(edit self, id: MessageId, message: Message) {
   round = message.latest.round
@@ -31,6 +31,7 @@ pub fn DepthMeter.arriving(edit self, id: MessageId, message: Message, recipient
   if recipient.dead.has(message.sender) { return }
   round = message.latest.round
   edit depths = @depths[recipient.rank]
+  depths.grow_to(round + 2, 0)
   if round > recipient.latest.round { depths[round] = max(depths[round], stamp.decision) }
   if round >= recipient.latest.round and message.votes is not none {
     depths[round + 1] = max(depths[round + 1], stamp.votes)

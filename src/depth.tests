@@ -73,14 +73,14 @@ fn DepthMeter.carry(edit self, sender: Node, recipient: Node, is_report: Bool) {
 }
 
 test "a report to a process that has already returned doesn't deepen its answer" {
-  var meter = DepthMeter(size: 4, rounds: 1)
+  var meter = DepthMeter(size: 4)
   meter.carry(Node(3, 4), finished_node(), is_report: true)
   meter.carry(finished_node(), Node(3, 4), is_report: false)
   expect meter.depth(0, 1) == 0 and meter.depth(3, 1) == 1
 }
 
 test "a decision with a short chain doesn't hide a longer chain of reports" {
-  var meter = DepthMeter(size: 8, rounds: 1)
+  var meter = DepthMeter(size: 8)
   meter.carry(Node(7, 8), Node(3, 8), is_report: true)
   meter.carry(Node(3, 8), Node(1, 8), is_report: true)
   meter.carry(finished_node(), Node(1, 8), is_report: false)

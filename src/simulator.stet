@@ -74,7 +74,7 @@ fn Simulation.new(plan: Plan) -> Simulation {
   claim identical(result.plan, plan) and result.forgets_nothing([])
 
   job = Cluster(plan.size, plan.failures)
-  meter = DepthMeter(plan.size, plan.steps)
+  meter = DepthMeter(plan.size)
   var simulation = Simulation { job, plan, meter, rng: random.new(plan.seed) }
   for crash in plan.crashes { simulation.timeline.schedule(crash.tick, :crash(crash.rank)) }
   simulation.choose_random_crashes()
