@@ -5,12 +5,14 @@ part proofs/flags, proofs/pace, proofs/agreement, proofs/progress
 import bitset { BitSet }
 import ./node { Checks, Decision, Message, Node }
 import ./plan { Failure }
+import ./retry { Policy, Try }
 import ./tree { Rank, are_linked, is_lowest, is_under, leads }
 
 pub type MessageId = Size
 
 pub type Cluster {
   pub readonly nodes: List<Node>,
+  pub readonly policy: Policy,
   pub readonly failures: List<Failure>,  // The checks that fail, if their processes get to vote.
   pub readonly crashed: BitSet = BitSet.new(),
   pub readonly in_flight: Map<MessageId, Message> = Map(),
@@ -26,7 +28,9 @@ pub type Cluster {
   chosen: ProofOnly<List<Frozen<Decision>>> = proof_only([]),
 }
   claim @returned.size == @nodes.size and @votes_cast.size == @nodes.size
-  claim every rank, process in @nodes { process.rank == rank and process.size == @nodes.size }
+  claim every rank, process in @nodes {
+    process.rank == rank and process.size == @nodes.size and process.policy == @policy
+  }
   claim every decisions in @returned {
     every decision in decisions { is_right(decision, @failures, @votes_cast, @crashed) }
   }
@@ -52,7 +56,9 @@ pub type Cluster {
   // Nothing meets these claims by forgetting a failure, making up a vote, killing a process or
   // taking a result back.
   claim every method except [vote] { identical(@votes_cast, old @votes_cast) }
-  claim every method { identical(@failures, old @failures) }
+  claim every method {
+    identical(@failures, old @failures) and @policy == old @policy
+  }
   claim every method except [crash] { identical(@crashed, old @crashed) }
   claim every method { only_grew(old @returned, @returned) }
 
@@ -87,9 +93,9 @@ spec fn is_right(
     and (every rank, count in votes_cast {
       count >= decision.round or decision.casualties.has(rank)
     })
-    and invents_nothing(decision.failed, failures, votes_cast, decision.round)
+    and invents_nothing(decision.failed, failures, votes_cast, decision.round, decision.attempt)
     and every failure in failures {
-      if failure.step == decision.round and decision.round > 0 and failure.rank < votes_cast.size {
+      if failure.is_in(decision.attempt) and decision.round > 0 and failure.rank < votes_cast.size {
         decision.failed.has(failure.check) or decision.casualties.has(failure.rank)
       }
     }
@@ -116,10 +122,11 @@ spec fn invents_nothing(
   failures: [Failure],
   votes_cast: [Size],
   round: Int,
+  attempt: Try,
 ) -> Bool {
   every check in failed {
     any failure in failures {
-      failure.step == round
+      failure.is_in(attempt)
         and failure.check == check
         and failure.rank < votes_cast.size
         and votes_cast[failure.rank] >= round
@@ -140,12 +147,12 @@ pub spec fn Cluster.is_on_track(self) -> Bool {
     and all_keep_their_word(@nodes, @in_flight, @crashed)
 }
 
-// Each survivor has cast any vote that it owes on the first `rounds` rounds, knows of every crash,
-// and has got every message that another survivor sent it.
-pub spec fn Cluster.has_nothing_due(self, rounds: Int) -> Bool {
+// Each survivor has cast any vote that it owes, knows of every crash, and has got every message
+// that another survivor sent it.
+pub spec fn Cluster.has_nothing_due(self) -> Bool {
   (every rank, process in @nodes {
     if not @crashed.has(rank) {
-      (process.has_voted or process.latest.round >= rounds) and is_within(@crashed, process.dead)
+      (process.has_voted or process.has_stopped()) and is_within(@crashed, process.dead)
     }
   })
     and every _, message in @in_flight {
@@ -153,13 +160,13 @@ pub spec fn Cluster.has_nothing_due(self, rounds: Int) -> Bool {
     }
 }
 
-// A job never gets stuck: by the time that nothing is due, every survivor has returned from every
-// round.
-pub proof fn survivors_return(job: Cluster, rounds: Size, rank: Rank) {
-  require job.is_on_track() and job.has_nothing_due(rounds) and job.is_alive(rank)
-  claim job.returned[rank].size >= rounds
+// A job never gets stuck: by the time that nothing is due, every survivor has finished the last
+// step or given up.
+pub proof fn survivors_return(job: Cluster, rank: Rank) {
+  require job.is_on_track() and job.has_nothing_due() and job.is_alive(rank)
+  claim job.nodes[rank].has_stopped()
 
-  none_is_stuck(job, rounds, rank)
+  none_is_stuck(job, rank)
 }
 
 // Since `before`, only `rank` has changed. It has forgotten no death, nor its vote unless it has
@@ -171,6 +178,7 @@ pub spec fn Cluster.has_only_moved(self, before: Cluster, rank: Rank, sent: [Mes
     and is_within(before.nodes[rank].dead, @nodes[rank].dead)
     and (@nodes[rank].latest.round > before.nodes[rank].latest.round
       or (@nodes[rank].latest.round == before.nodes[rank].latest.round
+        and @nodes[rank].next == before.nodes[rank].next
         and @nodes[rank].has_voted >= before.nodes[rank].has_voted))
     and every id, _ in @in_flight { before.in_flight.has(id) or sent.has(id) }
 }
@@ -197,11 +205,12 @@ pub proof fn messages_are_bounded(job: Cluster, rounds: Size) {
   }
 }
 
-// A check that a survivor fails is in every result for that round.
-pub proof fn survivors_are_heard(job: Cluster, failure: Failure, rank: Rank) {
+// A check that a survivor fails is in every result for that try.
+pub proof fn survivors_are_heard(job: Cluster, failure: Failure, rank: Rank, index: Size) {
   require job.failures.has(failure) and job.is_alive(failure.rank)
-  require rank < job.returned.size and 1 <= failure.step <= job.returned[rank].size
-  claim job.returned[rank][failure.step - 1].failed.has(failure.check)
+  require rank < job.returned.size and index < job.returned[rank].size
+  require failure.is_in(job.returned[rank][index].attempt)
+  claim job.returned[rank][index].failed.has(failure.check)
 }
 
 // Each process either voted in a round or is on that round's list.
@@ -210,13 +219,13 @@ pub proof fn voted_or_listed(job: Cluster, rank: Rank, index: Size, other: Rank)
   claim job.votes_cast[other] > index or job.returned[rank][index].casualties.has(other)
 }
 
-// A check is only flagged if a process that failed it in that round got to vote.
+// A check is only flagged if a process that failed it in that try got to vote.
 pub proof fn flags_were_voted(job: Cluster, rank: Rank, index: Size, check: Text) {
   require rank < job.returned.size and index < job.returned[rank].size
   require job.returned[rank][index].failed.has(check)
   claim any failure in job.failures {
     failure.check == check
-      and failure.step == index + 1
+      and failure.is_in(job.returned[rank][index].attempt)
       and failure.rank < job.nodes.size
       and job.votes_cast[failure.rank] > index
   }
@@ -229,14 +238,16 @@ pub proof fn decisions_are_kept(job: Cluster, holder: Rank, asker: Rank, index: 
   claim identical(job.nodes[holder].latest, job.returned[holder][index])
 }
 
-pub fn Cluster.new(size: Size, take failures: List<Failure>) -> Cluster {
-  claim result.nodes.size == size and identical(result.failures, old failures)
+pub fn Cluster.new(size: Size, policy: Policy, take failures: List<Failure>) -> Cluster {
+  claim result.nodes.size == size and result.policy == policy
+  claim identical(result.failures, old failures)
   claim result.is_on_track() and result.in_flight.is_empty()
   claim every rank: Int { not result.crashed.has(rank) }
   claim every rank in 0..size { result.votes_cast[rank] == 0 }
 
   Cluster {
-    nodes: List.filled_by(size, rank => Node(rank, size)),
+    nodes: List.filled_by(size, rank => Node(rank, size, policy)),
+    policy,
     failures,
     votes_cast: List.filled(size, Size(0)),
     returned: List.filled_by(size, _ => List<Frozen<Decision>>()),
@@ -253,33 +264,32 @@ pub fn Cluster.survivors(self) -> List<Rank> {
   @crashed.complement(@nodes.size).list()
 }
 
-// A process votes on its next round. Like `notify` and `deliver`, returns the messages that it
-// sent.
+// A process votes on its next try. Like `notify` and `deliver`, returns the messages that it sent.
 pub fn Cluster.vote(edit self, rank: Rank) -> List<MessageId> {
-  require @is_alive(rank) and not @nodes[rank].has_voted
+  require @is_alive(rank) and not @nodes[rank].has_voted and not @nodes[rank].has_stopped()
   claim @votes_cast == (old @votes_cast).with_item_at(rank, old @votes_cast[rank] + 1)
   claim @has_only_moved(old self, rank, result)
 
-  failed = failed_checks(@failures, rank, @nodes[rank].latest.round + 1)
+  failed = failed_checks(@failures, rank, @nodes[rank].next)
   @nodes[rank].vote(failed)
   @votes_cast[rank] += 1
   @act(rank)
 }
 
-fn failed_checks(failures: [Failure], rank: Rank, round: Int) -> Checks {
+fn failed_checks(failures: [Failure], rank: Rank, attempt: Try) -> Checks {
   claim every check in result {
     any failure in failures {
-      failure.rank == rank and failure.step == round and failure.check == check
+      failure.rank == rank and failure.is_in(attempt) and failure.check == check
     }
   }
 
   claim every failure in failures {
-    if failure.rank == rank and failure.step == round { result.has(failure.check) }
+    if failure.rank == rank and failure.is_in(attempt) { result.has(failure.check) }
   }
 
   var failed = Set<Text>()
   for failure in failures {
-    if failure.rank == rank and failure.step == round { failed.add(failure.check) }
+    if failure.rank == rank and failure.is_in(attempt) { failed.add(failure.check) }
   }
 
   failed

@@ -5,9 +5,9 @@ import ./plan { Failure }
 
 type Event = vote(Rank) | notify(Rank, Rank) | deliver(MessageId) | crash(Rank)
 
-// A job in which each process fails a check of its own in each step, so that any lost vote shows.
-data World { job: Cluster, steps: Size, max_crashes: Size, failures: List<Failure> }
+data World { job: Cluster, policy: Policy, max_crashes: Size, failures: List<Failure> }
 
+// A job in which each process fails a check of its own in each step, so that any lost vote shows.
 fn World.new(size: Size, steps: Size, max_crashes: Size) -> World {
   var failures = List<Failure>()
   for rank in 0..size {
@@ -16,7 +16,16 @@ fn World.new(size: Size, steps: Size, max_crashes: Size) -> World {
     }
   }
 
-  World { job: Cluster(size, failures), steps, max_crashes, failures }
+  policy = Policy { steps }
+  World { job: Cluster(size, policy, failures), policy, max_crashes, failures }
+}
+
+// Step 1 has no failed check, so a dying root may keep it while the survivors redo it. Everyone
+// fails a check in step 2, so a vote that's counted in the wrong try shows.
+fn World.redoing(size: Size, retries: Size, max_crashes: Size) -> World {
+  failures = List.filled_by(size, rank => Failure { rank, step: 2, check: "{rank}.2" })
+  policy = Policy { steps: 2, retries }
+  World { job: Cluster(size, policy, failures), policy, max_crashes, failures }
 }
 
 // The events that have to happen sooner or later.
@@ -24,7 +33,7 @@ fn World.due(self) -> List<Event> {
   var events = List<Event>()
   for rank in @job.survivors() {
     process = @job.nodes[rank]
-    if not process.has_voted and process.latest.round < @steps { events.push(:vote(rank)) }
+    if not process.has_voted and not process.has_stopped() { events.push(:vote(rank)) }
     for casualty in @job.crashed.iter() {
       if not process.dead.has(casualty) { events.push(:notify(rank, casualty)) }
     }
@@ -63,7 +72,7 @@ fn World.apply(edit self, event: Event) {
 fn checks_key(checks: Checks) -> Text { checks.keys().sorted().join(",") }
 
 fn decision_key(decision: Decision) -> Text {
-  "{decision.round} {checks_key(decision.failed)} {decision.casualties}"
+  "{decision.round} {decision.attempt} {checks_key(decision.failed)} {decision.casualties}"
 }
 
 // Two worlds with the same key have the same futures.
@@ -81,7 +90,7 @@ fn World.key(self) -> Text {
     if not @can_matter(message) { continue }
     votes = message.votes.map(checks => checks_key(checks)) else "-"
     route = "{message.sender}>{message.recipient}"
-    parts.push("{route} {message.dead} {decision_key(message.latest)} {votes}")
+    parts.push("{route} {message.dead} {decision_key(message.latest)} {message.next} {votes}")
   }
 
   parts.sorted().join("|")
@@ -91,9 +100,9 @@ fn World.key(self) -> Text {
 fn explore(take start: World) {
   var seen = Set<Text>(), pending: List<World> = [start]
   while pending.pop() is some(world) {
-    expect_safe(world.job, world.failures)
+    expect_safe(world.job, world.policy, world.failures)
     due = world.due()
-    if due.is_empty() { expect_finished(world.job, world.steps) }
+    if due.is_empty() { expect_finished(world.job, world.policy) }
     for event in due + world.stragglers() + world.crashes() {
       var next = copy world
       next.apply(event)
@@ -116,11 +125,19 @@ test "five processes keep every rule for a step, in every order, if up to two di
   explore(World(size: 5, steps: 1, max_crashes: 2))
 }
 
+test "three processes that redo steps keep every rule, in every order, whoever dies" {
+  explore(World.redoing(size: 3, retries: each(0, 1), max_crashes: 3))
+}
+
+test "four processes that redo steps keep every rule, in every order, if up to two die" {
+  set_time_limit(120s)
+  explore(World.redoing(size: 4, retries: 0, max_crashes: 2))
+}
+
 type JobSize = Int where 1 <= it <= 20
 
-test "larger jobs keep every rule, in random orders" (size: JobSize, seed: u32) {
-  var rng = random.new(seed)
-  var world = World(size, steps: 3, max_crashes: rng.below(size + 1))
+// Checks the states along one random order of events.
+fn wander(take world: World, edit rng: random.Rng) {
   loop {
     due = world.due()
     if due.is_empty() { break }
@@ -136,8 +153,18 @@ test "larger jobs keep every rule, in random orders" (size: JobSize, seed: u32) 
     }
 
     world.apply(choices[rng.below(choices.size)])
-    expect_safe(world.job, world.failures)
+    expect_safe(world.job, world.policy, world.failures)
   }
 
-  expect_finished(world.job, world.steps)
+  expect_finished(world.job, world.policy)
+}
+
+test "larger jobs keep every rule, in random orders" (size: JobSize, seed: u32) {
+  var rng = random.new(seed)
+  wander(World(size, steps: 3, max_crashes: rng.below(size + 1)), edit rng)
+}
+
+test "larger jobs that redo steps keep every rule, in random orders" (size: JobSize, seed: u32) {
+  var rng = random.new(seed)
+  wander(World.redoing(size, retries: rng.below(3), max_crashes: rng.below(size + 1)), edit rng)
 }

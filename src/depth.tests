@@ -1,6 +1,7 @@
 // Compares the meter with a slow search for the longest chain among all the messages of a run.
 import ./history { History, Record, Trip, random_plan }
 import ./plan { Plan }
+import ./retry { Policy }
 
 // Its recipient was still in the step, and took in the step's decision or a report on it.
 fn is_link(trip: Trip, step: Size) -> Bool {
@@ -51,9 +52,11 @@ test "messages that are ignored, lost or too late add nothing to the depth" {
   }
 }
 
+const one_step = Policy { steps: 1 }
+
 // A process that has returned from step 1.
 fn finished_node() -> Node {
-  var node = Node(0, 1)
+  var node = Node(0, 1, one_step)
   node.vote(Set())
   _ = node.act()
   node
@@ -65,6 +68,7 @@ fn DepthMeter.carry(edit self, sender: Node, recipient: Node, is_report: Bool) {
     recipient: recipient.rank,
     dead: sender.dead,
     latest: sender.latest,
+    next: sender.next,
     votes: if is_report { Set<Text>() } else { none },
   }
 
@@ -74,15 +78,15 @@ fn DepthMeter.carry(edit self, sender: Node, recipient: Node, is_report: Bool) {
 
 test "a report to a process that has already returned doesn't deepen its answer" {
   var meter = DepthMeter(size: 4)
-  meter.carry(Node(3, 4), finished_node(), is_report: true)
-  meter.carry(finished_node(), Node(3, 4), is_report: false)
+  meter.carry(Node(3, 4, one_step), finished_node(), is_report: true)
+  meter.carry(finished_node(), Node(3, 4, one_step), is_report: false)
   expect meter.depth(0, 1) == 0 and meter.depth(3, 1) == 1
 }
 
 test "a decision with a short chain doesn't hide a longer chain of reports" {
   var meter = DepthMeter(size: 8)
-  meter.carry(Node(7, 8), Node(3, 8), is_report: true)
-  meter.carry(Node(3, 8), Node(1, 8), is_report: true)
-  meter.carry(finished_node(), Node(1, 8), is_report: false)
+  meter.carry(Node(7, 8, one_step), Node(3, 8, one_step), is_report: true)
+  meter.carry(Node(3, 8, one_step), Node(1, 8, one_step), is_report: true)
+  meter.carry(finished_node(), Node(1, 8, one_step), is_report: false)
   expect meter.depth(1, 1) == 2
 }

@@ -3,7 +3,8 @@
 import random
 import ./cluster { Cluster, MessageId }
 import ./node { Message }
-import ./plan { Crash, Failure, Plan }
+import ./oracle { move_after }
+import ./plan { Count, Crash, Failure, Plan }
 import ./simulator { Simulation }
 import ./story { Fate, Happening, Parcel }
 import ./timeline { Tick }
@@ -18,14 +19,14 @@ pub data Trip {
   end: Instant,
   fate: Fate,
   outlived_sender: Bool,
-  recipient_finished: Size,  // How many steps the recipient had returned from before it ended.
+  recipient_finished: Size,  // How many rounds the recipient had returned from before it ended.
 }
 
 pub data History { simulation: Simulation, record: Record }
 
 pub data Record {
-  votes: Map<(Rank, Size), Tick> = Map(),       // By rank and step.
-  returns: Map<(Rank, Size), Instant> = Map(),  // By rank and step.
+  votes: Map<(Rank, Size), Tick> = Map(),       // By rank and round.
+  returns: Map<(Rank, Size), Instant> = Map(),  // By rank and round.
   crashes: Map<Rank, Tick> = Map(),
   notices: Map<(Rank, Rank), Tick> = Map(),  // By recipient and casualty.
   trips: List<Trip> = [],                    // In the order that they ended.
@@ -39,7 +40,7 @@ type Replay {
 }
 
 pub fn History.of(plan: Plan) -> History {
-  var replay = Replay { job: Cluster(plan.size, plan.failures) }
+  var replay = Replay { job: Cluster(plan.size, plan.policy(), plan.failures) }
   simulation = simulator.run(plan, (tick, happening) => replay.follow(tick, happening))
   expect replay.job.in_flight.is_empty() and replay.job.sent_count == simulation.job.sent_count
   expect replay.job.returned == simulation.job.returned
@@ -52,11 +53,12 @@ fn Replay.follow(edit self, tick: Tick, happening: Happening) {
   expect tick >= @now.tick
   @now = Instant { tick, order: @now.order + 1 }
   match happening {
-    :voted(rank, step) => {
-      expect step == @job.returned[rank].size + 1
-      @record.votes[(rank, step)] = tick
+    :voted(rank, attempt) => {
+      expect move_after(@job.returned[rank], @job.policy) == :vote(attempt.step, attempt.number)
+      round = @job.returned[rank].size + 1
+      @record.votes[(rank, round)] = tick
       @start(@job.vote(rank))
-      expect @job.votes_cast[rank] == step
+      expect @job.votes_cast[rank] == round
     }
     :crashed(rank) => {
       expect @job.is_alive(rank)
@@ -110,9 +112,9 @@ fn Replay.carry(edit self, parcel: Parcel, fate: Fate) {
   @start(@job.deliver(ids[0]))
 }
 
-// When a process began a step, if it did.
-pub fn Record.beginning(self, rank: Rank, step: Size) -> Tick? {
-  if step == 1 { 0 } else { @returns.get((rank, step - 1))?.tick }
+// When a process began a round, if it did.
+pub fn Record.beginning(self, rank: Rank, round: Size) -> Tick? {
+  if round == 1 { 0 } else { @returns.get((rank, round - 1))?.tick }
 }
 
 pub fn random_plan(seed: u32) -> Plan {
@@ -135,4 +137,8 @@ pub fn random_plan(seed: u32) -> Plan {
     crashes,
     random_crashes: rng.below(size - crashes.size + 1),
   }
+}
+
+pub fn random_plan_with_retries(seed: u32) -> Plan {
+  Plan { ..random_plan(seed), retries: Count(seed % 3) }
 }

@@ -4,6 +4,7 @@
 part proofs/traffic
 
 import bitset { BitSet }
+import ./retry { Policy, Try }
 import ./tree { Rank, are_linked, is_lowest, is_under, leads }
 
 // The flags of a vote: the names of the checks that failed.
@@ -13,6 +14,7 @@ pub type Checks = Set<Text>
 // every process starts with an empty round 0.
 pub data Decision {
   round: Size,
+  attempt: Try,  // The try that the round was.
   failed: Checks,
   casualties: BitSet,  // Includes those of earlier rounds.
 }
@@ -23,6 +25,7 @@ pub data Message {
   recipient: Rank,
   dead: BitSet,
   latest: Frozen<Decision>,
+  next: Try,  // The round after `latest`, as the sender counts it. The recipient counts for itself.
   // In a report to a parent, the whole subtree's flags for the round after `latest`.
   votes: Checks?,
 }
@@ -30,6 +33,7 @@ pub data Message {
 pub type Node {
   pub readonly rank: Rank,
   pub readonly size: Size,
+  pub readonly policy: Policy,
   pub readonly dead: BitSet = BitSet.new(),
 
   // One decision is enough. Every survivor voted in its round, and so had finished the one before.
@@ -38,6 +42,7 @@ pub type Node {
   pub readonly informed: Set<Rank> = Set(),
 
   // The vote on the round after `latest`.
+  pub readonly next: Try = Try {},
   pub readonly has_voted: Bool = false,
   pub readonly failed: Checks = Set(),
   pub readonly heard: Set<Rank> = Set(),  // The children whose reports are in `failed`.
@@ -96,6 +101,7 @@ pub spec fn Node.may_send(self, message: Message) -> Bool {
     and are_linked(@dead, @rank, message.recipient)
     and identical(message.dead, @dead)
     and identical(message.latest, @latest)
+    and message.next == @next
     and if message.votes is some(votes) {
       leads(@dead, message.recipient, @rank)
         and @has_heard_all_under(@rank)
@@ -136,14 +142,17 @@ pub spec fn Node.has_received_since(self, before: Node, message: Message) -> Boo
     }
 }
 
-pub fn Node.new(rank: Rank, size: Size) -> Node {
-  start = Decision { round: 0, failed: Set(), casualties: BitSet.new() }
-  Node { rank, size, latest: Frozen.of(start) }
+pub fn Node.new(rank: Rank, size: Size, policy: Policy) -> Node {
+  start = Decision { round: 0, attempt: Try { step: 0 }, failed: Set(), casualties: BitSet.new() }
+  Node { rank, size, policy, latest: Frozen.of(start) }
 }
+
+// It has finished the last step, or given up. It votes no more, but still takes its other inputs.
+pub fn Node.has_stopped(self) -> Bool { not @policy.allows(@next) }
 
 // Contributes this process's own flags to the round after `latest`.
 pub fn Node.vote(edit self, failed: Checks) {
-  require not @has_voted
+  require not @has_voted and not @has_stopped()
 
   @has_voted = true
   @failed.add_all(failed)
@@ -203,7 +212,8 @@ pub fn Node.act(edit self) -> List<Message> {
 
     @inform(above, edit outgoing)
   } else if has_all_votes {
-    @finish(Frozen.of(Decision { round: @latest.round + 1, failed: @failed, casualties: @dead }))
+    round = @latest.round + 1
+    @finish(Frozen.of(Decision { round, attempt: @next, failed: @failed, casualties: @dead }))
   }
 
   spec settled = self
@@ -232,12 +242,14 @@ fn Node.inform(edit self, neighbor: Rank, edit outgoing: List<Message>) {
 }
 
 fn Node.message_to(self, recipient: Rank, take votes: Checks?) -> Message {
-  Message { sender: @rank, recipient, dead: @dead, latest: @latest, votes }
+  Message { sender: @rank, recipient, dead: @dead, latest: @latest, next: @next, votes }
 }
 
 fn Node.finish(edit self, take decision: Frozen<Decision>) {
   proved require decision.round > @latest.round
 
+  has_new_casualty = not @latest.casualties.has_all(decision.casualties)
+  @next = @policy.after(@next, not decision.failed.is_empty(), has_new_casualty)
   @latest = decision
   @informed.clear()
   @has_voted = false

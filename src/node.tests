@@ -1,5 +1,7 @@
+const policy = Policy { steps: 2, retries: 1 }
+
 fn voter(rank: Rank, size: Size, failed: [Text] = []) -> Node {
-  var node = Node(rank, size)
+  var node = Node(rank, size, policy)
   node.vote(Set.of(failed))
   node
 }
@@ -20,7 +22,7 @@ test "a lone process decides as soon as it votes" {
 }
 
 test "a process reports once, when it and its children have voted" {
-  var middle = Node(1, 4), leaf = voter(3, 4, ["cfl"])
+  var middle = Node(1, 4, policy), leaf = voter(3, 4, ["cfl"])
   leaf.tell(edit middle)
   expect middle.act().is_empty()
 
@@ -90,4 +92,24 @@ test "a process that has moved on still answers an orphan who asks" {
   right.tell(edit left)
   left.tell(edit right)
   expect right.latest.round == 1 and right.latest.failed.keys() == ["energy"]
+}
+
+test "a process that has given up still answers an orphan, who then gives up too" {
+  var (root, left, right) = ready_trio()
+  for message in root.act() {
+    if message.recipient == 1 { left.receive(message) } else { right.receive(message) }
+  }
+
+  root.vote(Set())
+  left.vote(Set.of(["mass"]))
+  right.vote(Set())
+  left.tell(edit root)
+  right.tell(edit root)
+  root.tell(edit left)
+  expect left.has_stopped() and not right.has_stopped()
+
+  right.notice(0)
+  right.tell(edit left)
+  left.tell(edit right)
+  expect right.has_stopped() and right.latest.failed.keys() == ["mass"]
 }

@@ -1,9 +1,42 @@
 // The rules in NOTES.md, as checks on what processes have returned. It calls none of their code.
 import ./cluster { Cluster }
+import ./node { Decision }
 import ./plan { Failure }
+import ./retry { Policy }
 
-// Rules 1 to 4 and 6, which hold at every moment.
-pub fn expect_safe(job: Cluster, failures: [Failure]) {
+pub type Move = vote(step: Int, number: Int) | finish | give_up(step: Int)
+
+// What a process does once it has returned these results.
+pub fn move_after(results: [Frozen<Decision>], policy: Policy) -> Move {
+  var step = 1, number = 1, left = policy.retries else 0, listed = List<Size>()
+  for result in results {
+    has_failed = result.failed.size > 0
+    is_kept = not has_failed and result.casualties.list().all(rank => listed.has(rank))
+    listed = result.casualties.list()
+    if is_kept or policy.retries is none {
+      step += 1
+      number = 1
+      left = policy.retries else 0
+    } else if has_failed and left == 0 {
+      return :give_up(step)
+    } else {
+      number += 1
+      if has_failed { left -= 1 }
+    }
+  }
+
+  if step > policy.steps { :finish } else { :vote(step, number) }
+}
+
+pub fn fails_in(failure: Failure, move: Move) -> Bool { move == :vote(failure.step, 1) }
+
+// The process voted in this round, and took it for this try.
+fn voted_in(job: Cluster, policy: Policy, rank: Size, index: Size, move: Move) -> Bool {
+  job.votes_cast[rank] > index and move_after(job.returned[rank][..index], policy) == move
+}
+
+// Rules 1 to 4, 6 and 8, which hold at every moment.
+pub fn expect_safe(job: Cluster, policy: Policy, failures: [Failure]) {
   living = job.survivors()
   furthest = living.max_by(rank => job.returned[rank].size) else return
   agreed = job.returned[furthest]
@@ -14,26 +47,34 @@ pub fn expect_safe(job: Cluster, failures: [Failure]) {
   }
 
   for index, decision in agreed {
+    move = move_after(agreed[..index], policy)
     expect decision.round == index + 1
+    expect move == :vote(decision.attempt.step, decision.attempt.number)
     expect job.crashed.has_all(decision.casualties)
     if index > 0 {
       expect decision.casualties.has_all(agreed[index - 1].casualties)
     }
 
-    in_step = failures.filter(failure => failure.step == decision.round)
-    voted = in_step.filter(failure => job.votes_cast[failure.rank] >= decision.round)
+    in_try = failures.filter(failure => fails_in(failure, move))
+    voted = in_try.filter(failure => voted_in(job, policy, failure.rank, index, move))
     expect decision.failed.all(check => voted.any(failure => failure.check == check))
-    for rank, count in job.votes_cast {
-      expect count >= decision.round or decision.casualties.has(rank)
+    for rank in 0..job.nodes.size {
+      expect decision.casualties.has(rank) or voted_in(job, policy, rank, index, move)
     }
 
-    for failure in in_step {
+    for failure in in_try {
       expect decision.failed.has(failure.check) or decision.casualties.has(failure.rank)
     }
   }
 }
 
-// Rule 5, which holds once nothing more has to happen.
-pub fn expect_finished(job: Cluster, steps: Size) {
-  for rank in job.survivors() { expect job.returned[rank].size == steps }
+// Rules 5 and 8, which hold once nothing more has to happen.
+pub fn expect_finished(job: Cluster, policy: Policy) {
+  living = job.survivors()
+  for rank in living {
+    returned = job.returned[rank]
+    expect move_after(returned, policy) is :finish | :give_up(_)
+    expect returned.size == job.votes_cast[rank] and returned.size == job.returned[living[0]].size
+    if policy.retries is none { expect returned.size == policy.steps }
+  }
 }

@@ -1,4 +1,5 @@
 // What to simulate.
+import ./retry { Policy, Try }
 import ./tree { Rank }
 
 // 32 bits keep any one delay within a Size, even the span of a step's random crashes.
@@ -20,8 +21,10 @@ pub Crash is FromText {
   }
 }
 
-// One process's check that fails in one step.
+// One process's check that fails in the first try of one step.
 pub data Failure { rank: Rank, step: Size, check: Text }
+
+pub fn Failure.is_in(self, attempt: Try) -> Bool { @step == attempt.step and attempt.number == 1 }
 
 pub Failure is Shown {
   fn text(self) -> Text { "{@rank}:{@step}:{@check}" }
@@ -51,14 +54,17 @@ fn is_check_name(name: Str) -> Bool {
 pub data Plan {
   size: Positive,
   steps: Positive = 1,
+  retries: Count? = none,
   seed: Int = 1,
-  work: Positive = 1,  // From the start of a step to a process's vote.
+  work: Positive = 1,  // From the start of a try to a process's vote.
   latency: Positive = 1,
   notice_delay: Positive = 1,
   failures: List<Failure> = [],
   crashes: List<Crash> = [],
   random_crashes: Count = 0,  // Of processes that aren't in `crashes`.
 }
+
+pub fn Plan.policy(self) -> Policy { Policy { steps: @steps, retries: @retries } }
 
 // Says what's wrong with a plan that asks for something that can't happen.
 pub fn Plan.problem(self) -> LogLine? {

@@ -10,14 +10,16 @@ pub fn agreed(simulation: Simulation) -> Text? {
   job = simulation.job
   survivors = job.survivors()
   decisions = job.returned[try survivors.first()]
-  if survivors.any(rank => job.returned[rank].size != simulation.plan.steps) {
+  if survivors.any(
+    rank => not job.nodes[rank].has_stopped() or job.returned[rank].size != decisions.size
+  ) {
     panic("a survivor is stuck in a vote")
   }
 
   var output = ""
   for index, decision in decisions {
     cost = simulation.costs[decision.round]
-    output.add("step {decision.round}: {verdict(decisions, index)}\n")
+    output.add("step {decision.attempt.step}: {verdict(decisions, index)}\n")
     output.add("  failed checks: {flags(decision.failed)}\n")
     output.add("  casualties:    {ranges(decision.casualties)}\n")
     output.add("  message depth: {cost.depth}, done at tick {cost.end}\n")
@@ -37,17 +39,19 @@ spec fn was_listed_before(decisions: [Frozen<Decision>], index: Int, rank: Int) 
   0 < index <= decisions.size and decisions[index - 1].casualties.has(rank)
 }
 
-// A step is only kept if every process that wasn't already a casualty voted in it, and failed
+// A try is only kept if every process that wasn't already a casualty voted in it, and failed
 // nothing.
 pub proof fn keeping_is_safe(job: Cluster, rank: Rank, index: Size, other: Rank) {
   require rank < job.returned.size and index < job.returned[rank].size and other < job.nodes.size
   require verdict(job.returned[rank], index) == "keep"
   require not was_listed_before(job.returned[rank], index, other)
   claim job.votes_cast[other] > index
-  claim every failure in job.failures { failure.rank != other or failure.step != index + 1 }
+  claim every failure in job.failures {
+    failure.rank != other or not failure.is_in(job.returned[rank][index].attempt)
+  }
 }
 
-// A step is kept if no check failed and it has no new casualty.
+// A try is kept if no check failed and it has no new casualty.
 fn verdict(decisions: [Frozen<Decision>], index: Size) -> Text {
   require index < decisions.size
   claim (result == "keep")

@@ -14,20 +14,21 @@ import ./tree { Rank }
 
 type Event = vote(Rank) | crash(Rank) | notice(rank: Rank, casualty: Rank) | arrival(MessageId)
 
-// The greatest message depth at which any process returned from a step, and when the last one did.
-pub data StepCost { depth: Size = 0, end: Tick = 0 }
+// The greatest message depth at which any process returned from a try, and when the last one did.
+pub data TryCost { depth: Size = 0, end: Tick = 0 }
 
 pub type Simulation {
   pub readonly job: Cluster,
   pub readonly plan: Plan,
   meter: DepthMeter,
   rng: random.Rng,
-  pub readonly costs: Map<Size, StepCost> = Map(),  // By step.
+  pub readonly costs: Map<Size, TryCost> = Map(),  // By round.
   timeline: Timeline<Event> = Timeline(),
   doomed: Map<Size, List<Rank>> = Map(),  // The random crashes of steps that haven't begun.
   news: List<Happening> = [],             // What has happened that `watch` hasn't been told.
 }
   claim @job.nodes.size == @plan.size and identical(@job.failures, @plan.failures)
+  claim @job.policy == @plan.policy()
 
   // The network loses nothing that a survivor is waiting for.
   claim @job.is_on_track()
@@ -37,9 +38,9 @@ pub fn run(plan: Plan, watch: fn(Tick, Happening)) -> Simulation {
   require plan.problem() is none
   claim identical(result.plan, plan)
 
-  // Every survivor returns from every step.
+  // Every survivor finishes the last step, or gives up.
   claim every rank in 0..plan.size {
-    result.job.crashed.has(rank) or result.job.returned[rank].size >= plan.steps
+    result.job.crashed.has(rank) or result.job.nodes[rank].has_stopped()
   }
 
   // Only a dead sender's message is ever lost.
@@ -60,11 +61,11 @@ pub fn run(plan: Plan, watch: fn(Tick, Happening)) -> Simulation {
     }
   }
 
-  proof nothing_is_due(simulation.job, plan.steps)
+  proof nothing_is_due(simulation.job)
   prove every rank in 0..plan.size {
-    if simulation.job.is_alive(rank) { simulation.job.returned[rank].size >= plan.steps }
+    if simulation.job.is_alive(rank) { simulation.job.nodes[rank].has_stopped() }
   } by {
-    cluster.survivors_return(simulation.job, plan.steps, rank)
+    cluster.survivors_return(simulation.job, rank)
   }
 
   simulation
@@ -73,7 +74,7 @@ pub fn run(plan: Plan, watch: fn(Tick, Happening)) -> Simulation {
 fn Simulation.new(plan: Plan) -> Simulation {
   claim identical(result.plan, plan) and result.forgets_nothing([])
 
-  job = Cluster(plan.size, plan.failures)
+  job = Cluster(plan.size, plan.policy(), plan.failures)
   meter = DepthMeter(plan.size)
   var simulation = Simulation { job, plan, meter, rng: random.new(plan.seed) }
   for crash in plan.crashes { simulation.timeline.schedule(crash.tick, :crash(crash.rank)) }
@@ -81,11 +82,11 @@ fn Simulation.new(plan: Plan) -> Simulation {
   for rank in 0..plan.size {
     invariant every begun in 0..rank { simulation.timeline.has(:vote(begun)) }
 
-    simulation.begin_step(rank, 1)
+    simulation.begin_try(rank)
   }
 
   prove every event: Event {
-    if is_due(event, simulation.job, plan.steps) {
+    if is_due(event, simulation.job) {
       event is :vote(rank) and rank < plan.size and simulation.timeline.has(:vote(rank))
     }
   }
@@ -101,12 +102,12 @@ fn Simulation.choose_random_crashes(edit self) {
 }
 
 // The first process to begin a step starts the clock on its random crashes. They're spread over
-// about the time that the step takes if nobody dies, so that they land during the vote.
-fn Simulation.begin_step(edit self, rank: Rank, step: Size) {
+// about the time that a try takes if nobody dies, so that they land during the vote.
+fn Simulation.begin_try(edit self, rank: Rank) {
   claim @has_only_scheduled_since(old self) and @timeline.has(:vote(rank))
 
   @schedule_within(@plan.work, :vote(rank))
-  victims = @doomed.swap_remove(step) else return
+  victims = @doomed.swap_remove(@job.nodes[rank].next.step) else return
   span = @plan.work + tree.height(@plan.size) * (@plan.latency + 1)
   for victim in victims { @schedule_within(span, :crash(victim)) }
 }
@@ -133,7 +134,7 @@ fn Simulation.vote(edit self, rank: Rank) {
 
   if not @job.is_alive(rank) { return }
   finished = @finished(rank)
-  @news.push(:voted(rank, finished + 1))
+  @news.push(:voted(rank, @job.nodes[rank].next))
   sent = @job.vote(rank)
   @follow_up(rank, finished, sent)
 }
@@ -186,11 +187,13 @@ fn Simulation.reception(self, message: Message) -> Fate {
   if @job.nodes[message.recipient].dead.has(message.sender) { :ignored } else { :accepted }
 }
 
-// Carries the messages that a process has just sent, and starts its next step if it has returned.
+// Carries the messages that a process has just sent, and starts its next try if it has returned.
 fn Simulation.follow_up(edit self, rank: Rank, finished_before: Size, sent: [MessageId]) {
   claim @has_only_scheduled_since(old self)
   claim every id in sent { @timeline.has(:arrival(id)) }
-  claim if finished_before < @finished(rank) < @plan.steps { @timeline.has(:vote(rank)) }
+  claim if finished_before < @finished(rank) and not @job.nodes[rank].has_stopped() {
+    @timeline.has(:vote(rank))
+  }
 
   for index, id in sent {
     invariant every carried in sent[..index] { @timeline.has(:arrival(carried)) }
@@ -202,10 +205,10 @@ fn Simulation.follow_up(edit self, rank: Rank, finished_before: Size, sent: [Mes
   finished = @finished(rank)
   if finished == finished_before { return }
   @news.push(:returned(rank, @job.returned[rank][finished - 1]))
-  edit cost = @costs.get_or_insert(finished, StepCost {})
-  cost = StepCost { depth: max(cost.depth, @meter.depth(rank, finished)), end: @timeline.now }
-  if finished < @plan.steps { @begin_step(rank, finished + 1) }
+  edit cost = @costs.get_or_insert(finished, TryCost {})
+  cost = TryCost { depth: max(cost.depth, @meter.depth(rank, finished)), end: @timeline.now }
+  if not @job.nodes[rank].has_stopped() { @begin_try(rank) }
 }
 
-// How many steps a process has returned from.
+// How many rounds a process has returned from.
 fn Simulation.finished(self, rank: Rank) -> Size { @job.returned[rank].size }

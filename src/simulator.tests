@@ -1,11 +1,11 @@
-import ./history { random_plan }
+import ./history { random_plan, random_plan_with_retries }
 import ./oracle { expect_finished, expect_safe }
 import ./plan { Crash, Failure }
 
 fn run_checked(plan: Plan) -> Simulation {
   simulation = run(plan, (_, _) => {})
-  expect_safe(simulation.job, plan.failures)
-  expect_finished(simulation.job, plan.steps)
+  expect_safe(simulation.job, plan.policy(), plan.failures)
+  expect_finished(simulation.job, plan.policy())
   simulation
 }
 
@@ -34,6 +34,10 @@ test "everyone may die" {
 }
 
 test "random runs keep every rule" (seed: u32) { _ = run_checked(random_plan(seed)) }
+
+test "random runs with retries keep every rule" (seed: u32) {
+  _ = run_checked(random_plan_with_retries(seed))
+}
 
 test "with no crashes, the depth of each step is down the tree and back" {
   (size, depth) = each((1, 0), (2, 2), (3, 2), (4, 4), (100, 12), (1024, 20))

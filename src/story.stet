@@ -1,22 +1,23 @@
 // The lines that --trace prints, one for each thing that happens in a run.
 import ./node { Decision, Message }
 import ./report { flags, ranges }
+import ./retry { Try }
 import ./timeline { Tick }
 import ./tree { Rank }
 
-// What a trace says of a message. One that isn't a report only passes on a step's decision.
-pub type Parcel { sender: Rank, recipient: Rank, step: Size, is_report: Bool }
+// What a trace says of a message. One that isn't a report only passes on a try's decision.
+pub type Parcel { sender: Rank, recipient: Rank, attempt: Try, is_report: Bool }
 
 pub fn Parcel.of(message: Message) -> Parcel {
   is_report = message.votes is not none
-  step = if is_report { message.latest.round + 1 } else { message.latest.round }
-  Parcel { sender: message.sender, recipient: message.recipient, step, is_report }
+  attempt = if is_report { message.next } else { message.latest.attempt }
+  Parcel { sender: message.sender, recipient: message.recipient, attempt, is_report }
 }
 
 pub type Fate = accepted | ignored | lost | undeliverable
 
 pub type Happening =
-  | voted(Rank, step: Size)
+  | voted(Rank, Try)
   | crashed(Rank)
   | noticed(Rank, casualty: Rank)
   | carried(Parcel, Fate)
@@ -24,13 +25,13 @@ pub type Happening =
 
 pub fn line(tick: Tick, happening: Happening) -> Text {
   description = match happening {
-    :voted(rank, step) => "{rank} votes in step {step}"
+    :voted(rank, attempt) => "{rank} votes in step {attempt.step}"
     :crashed(rank) => "{rank} crashes"
     :noticed(rank, casualty) => "{rank} is told that {casualty} crashed"
     :carried(parcel, fate) => journey(parcel, fate)
     :returned(rank, decision) => {
       outcome = "failed checks {flags(decision.failed)}, casualties {ranges(decision.casualties)}"
-      "{rank} returns from step {decision.round}: {outcome}"
+      "{rank} returns from step {decision.attempt.step}: {outcome}"
     }
   }
 
@@ -39,7 +40,7 @@ pub fn line(tick: Tick, happening: Happening) -> Text {
 
 fn journey(parcel: Parcel, fate: Fate) -> Text {
   kind = if parcel.is_report { "report" } else { "decision" }
-  what = "{parcel.sender}'s {kind} on step {parcel.step}"
+  what = "{parcel.sender}'s {kind} on step {parcel.attempt.step}"
   match fate {
     :accepted => "{parcel.recipient} gets {what}"
     :ignored => "{parcel.recipient} ignores {what}, knowing of the crash"
@@ -56,6 +57,6 @@ test "a message's line says what became of it" {
     (Fate.undeliverable, "4's report on step 2 finds 1 dead"),
   )
 
-  parcel = Parcel { sender: 4, recipient: 1, step: 2, is_report: true }
+  parcel = Parcel { sender: 4, recipient: 1, attempt: Try { step: 2 }, is_report: true }
   expect line(9, :carried(parcel, fate)) == "tick 9: {text}"
 }

@@ -8,6 +8,7 @@ spec fn counts_subtree(
   dead: BitSet,
   top: Int,
   round: Int,
+  attempt: Try,
   failures: [Failure],
   votes_cast: [Size],
 ) -> Bool {
@@ -15,7 +16,7 @@ spec fn counts_subtree(
     if is_under(rank, top) { count >= round or dead.has(rank) }
   })
     and every failure in failures {
-      if failure.step == round and failure.rank < votes_cast.size and is_under(failure.rank, top) {
+      if failure.is_in(attempt) and failure.rank < votes_cast.size and is_under(failure.rank, top) {
         failed.has(failure.check) or dead.has(failure.rank)
       }
     }
@@ -33,14 +34,14 @@ spec fn node_is_truthful(
     and is_within(process.latest.casualties, process.dead)
     and is_within(process.dead, crashed)
     and is_right(process.latest, failures, votes_cast, crashed)
-    and invents_nothing(process.failed, failures, votes_cast, round)
+    and invents_nothing(process.failed, failures, votes_cast, round, process.next)
     and every failure in failures {
-      if process.has_voted and failure.step == round and failure.rank == process.rank {
+      if process.has_voted and failure.is_in(process.next) and failure.rank == process.rank {
         process.failed.has(failure.check)
       }
     }
     and every child in process.heard {
-      counts_subtree(process.failed, process.dead, child, round, failures, votes_cast)
+      counts_subtree(process.failed, process.dead, child, round, process.next, failures, votes_cast)
     }
 }
 
@@ -57,7 +58,9 @@ spec fn message_is_truthful(
     and is_within(message.dead, crashed)
     and is_right(message.latest, failures, votes_cast, crashed)
     and if message.votes is some(votes) {
-      invents_nothing(votes, failures, votes_cast, round)
-        and counts_subtree(votes, message.dead, message.sender, round, failures, votes_cast)
+      invents_nothing(votes, failures, votes_cast, round, message.next)
+        and counts_subtree(
+          votes, message.dead, message.sender, round, message.next, failures, votes_cast,
+        )
     }
 }

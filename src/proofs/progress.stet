@@ -153,8 +153,8 @@ proof fn acting_keeps_words(
   prove is_still_coming(earlier, now, earlier_flight, in_flight, crashed)
 }
 
-proof fn neighbor_is_not_behind(job: Cluster, rounds: Int, rank: Rank, other: Rank) {
-  require job.is_on_track() and job.has_nothing_due(rounds)
+proof fn neighbor_is_not_behind(job: Cluster, rank: Rank, other: Rank) {
+  require job.is_on_track() and job.has_nothing_due()
   require job.is_alive(rank) and job.is_alive(other) and are_linked(job.crashed, rank, other)
   claim job.nodes[rank].latest.round <= job.nodes[other].latest.round
 
@@ -166,19 +166,19 @@ proof fn neighbor_is_not_behind(job: Cluster, rounds: Int, rank: Rank, other: Ra
 }
 
 // Once the network is quiet, neighbors have finished the same rounds.
-proof fn neighbors_are_level(job: Cluster, rounds: Int, leader: Rank, child: Rank) {
-  require job.is_on_track() and job.has_nothing_due(rounds)
+proof fn neighbors_are_level(job: Cluster, leader: Rank, child: Rank) {
+  require job.is_on_track() and job.has_nothing_due()
   require job.is_alive(leader) and job.is_alive(child) and leads(job.crashed, leader, child)
   claim job.nodes[leader].latest.round == job.nodes[child].latest.round
 
-  neighbor_is_not_behind(job, rounds, leader, child)
-  neighbor_is_not_behind(job, rounds, child, leader)
+  neighbor_is_not_behind(job, leader, child)
+  neighbor_is_not_behind(job, child, leader)
 }
 
 // From the leaves up, a survivor that's still in a round would have all of its children's reports.
-proof fn stuck_has_all_votes(job: Cluster, rounds: Int, rank: Rank) {
-  require job.is_on_track() and job.has_nothing_due(rounds)
-  require job.is_alive(rank) and job.nodes[rank].latest.round < rounds
+proof fn stuck_has_all_votes(job: Cluster, rank: Rank) {
+  require job.is_on_track() and job.has_nothing_due()
+  require job.is_alive(rank) and not job.nodes[rank].has_stopped()
   claim job.nodes[rank].has_all_votes()
   decreases job.nodes.size - rank
 
@@ -187,8 +187,8 @@ proof fn stuck_has_all_votes(job: Cluster, rounds: Int, rank: Rank) {
       job.nodes[rank].heard.has(child)
     }
   } by {
-    neighbors_are_level(job, rounds, rank, child)
-    stuck_has_all_votes(job, rounds, child)
+    neighbors_are_level(job, rank, child)
+    stuck_has_all_votes(job, child)
 
     // The child is settled, so it has reported, and the report is no longer in flight.
     prove job.nodes[child].reported_to == rank
@@ -196,16 +196,16 @@ proof fn stuck_has_all_votes(job: Cluster, rounds: Int, rank: Rank) {
 }
 
 // So it would have reported to a lower survivor that's stuck too, and there can't always be one.
-proof fn none_is_stuck(job: Cluster, rounds: Int, rank: Rank) {
-  require job.is_on_track() and job.has_nothing_due(rounds) and job.is_alive(rank)
-  claim job.nodes[rank].latest.round >= rounds
+proof fn none_is_stuck(job: Cluster, rank: Rank) {
+  require job.is_on_track() and job.has_nothing_due() and job.is_alive(rank)
+  claim job.nodes[rank].has_stopped()
   decreases rank
 
-  if job.nodes[rank].latest.round < rounds {
-    stuck_has_all_votes(job, rounds, rank)
+  if not job.nodes[rank].has_stopped() {
+    stuck_has_all_votes(job, rank)
     if job.nodes[rank].reported_to is some(above) {
-      neighbors_are_level(job, rounds, above, rank)
-      none_is_stuck(job, rounds, above)
+      neighbors_are_level(job, above, rank)
+      none_is_stuck(job, above)
     }
   }
 }
