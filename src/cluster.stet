@@ -264,6 +264,11 @@ pub fn Cluster.survivors(self) -> List<Rank> {
   @crashed.complement(@nodes.size).list()
 }
 
+// Some survivor has run out of retries. By the end of a run, they all have if any has.
+pub fn Cluster.has_given_up(self) -> Bool {
+  @survivors().any(rank => @policy.gives_up_before(@nodes[rank].next))
+}
+
 // A process votes on its next try. Like `notify` and `deliver`, returns the messages that it sent.
 pub fn Cluster.vote(edit self, rank: Rank) -> List<MessageId> {
   require @is_alive(rank) and not @nodes[rank].has_voted and not @nodes[rank].has_stopped()

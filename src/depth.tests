@@ -1,13 +1,13 @@
 // Compares the meter with a slow search for the longest chain among all the messages of a run.
-import ./history { History, Record, Trip, random_plan }
+import ./history { History, Record, Trip, random_plan, random_plan_with_retries }
 import ./plan { Plan }
 import ./retry { Policy }
 
-// Its recipient was still in the step, and took in the step's decision or a report on it.
-fn is_link(trip: Trip, step: Size) -> Bool {
+// Its recipient was still in the round, and took in the round's decision or a report on it.
+fn is_link(trip: Trip, round: Size) -> Bool {
   carried = trip.message.latest.round
-  is_about_step = carried == step or (trip.message.votes is not none and carried == step - 1)
-  is_about_step and trip.fate is :accepted and trip.recipient_finished < step
+  is_about_round = carried == round or (trip.message.votes is not none and carried == round - 1)
+  is_about_round and trip.fate is :accepted and trip.recipient_finished < round
 }
 
 // The length of the longest of `chains` that had reached `rank` by a point in the run.
@@ -19,14 +19,14 @@ fn longest_to(chains: [(Trip, Size)], rank: Rank, order: Size) -> Size {
   arrived.max() else 0
 }
 
-fn slow_depth(run: Record, step: Size) -> Size? {
+fn slow_depth(run: Record, round: Size) -> Size? {
   var chains = List<(Trip, Size)>()
-  for trip in run.trips.filter(trip => is_link(trip, step)) {
+  for trip in run.trips.filter(trip => is_link(trip, round)) {
     chains.push((trip, longest_to(chains, trip.message.sender, trip.start.order) + 1))
   }
 
   depths = run.returns.filter_map(((rank, finished), instant) => {
-    if finished == step { longest_to(chains, rank, instant.order) } else { none }
+    if finished == round { longest_to(chains, rank, instant.order) } else { none }
   })
 
   depths.max()
@@ -34,13 +34,17 @@ fn slow_depth(run: Record, step: Size) -> Size? {
 
 fn expect_true_depths(plan: Plan) {
   run = History.of(plan)
-  for step in 1..=plan.steps {
-    expect run.simulation.costs.get(step)?.depth == slow_depth(run.record, step)
+  for round in 1..=max(plan.steps, run.simulation.job.votes_cast.max() else 0) {
+    expect run.simulation.costs.get(round)?.depth == slow_depth(run.record, round)
   }
 }
 
 test "each step's depth is its longest chain of messages" (seed: u32) {
   expect_true_depths(random_plan(seed))
+}
+
+test "each try has a depth of its own" (seed: u32) {
+  expect_true_depths(random_plan_with_retries(seed))
 }
 
 test "messages that are ignored, lost or too late add nothing to the depth" {

@@ -8,13 +8,16 @@ import ./story
 
 // Simulates processes that agree on each time step's failed checks and casualties, while some die.
 // Ranks count from 0 and steps from 1. Each delay is random, from 1 tick to the number given.
+// With --retries, a try that's only discarded for new casualties is redone for free. If a check
+// fails and its step has no retry left, the survivors give up, and the exit code is 3.
 data Options {
   processes: Positive = 4096,    // how many processes start
   steps: Positive = 3,           // how many time steps they vote on
+  retries: Count?,               // redo each discarded step, up to N times for failed checks
   failures: List<Failure>,       // have a process fail a check in a step
   crashes: List<Crash>,          // kill a process at a tick
   random_crashes: Count = 0,     // kill N other processes, at random moments
-  work: Positive = 50,           // the longest time from a step's start to a process's vote
+  work: Positive = 50,           // the longest time from a try's start to a process's vote
   latency: Positive = 10,        // the longest time that a message takes
   notice_delay: Positive = 100,  // the longest time that a crash notice takes
   seed: Int = 1,                 // the same seed and options give the same run
@@ -34,6 +37,7 @@ fn Options.plan(self) -> Plan {
   Plan {
     size: @processes,
     steps: @steps,
+    retries: @retries,
     seed: @seed,
     work: @work,
     latency: @latency,
@@ -50,12 +54,12 @@ fn main() -> u8 {
   if wanted.problem() is some(problem) { return cli.report(cli.invalid("survivors", problem)) }
 
   simulation = simulator.run(wanted, (tick, happening) => {
-    if options.trace { Console.print(story.line(tick, happening)) }
+    if options.trace { Console.print(story.line(tick, happening, wanted.policy())) }
   })
 
   agreed = report.agreed(simulation)
     else return io.report(1, "survivors: every process crashed, so nobody is left to agree")
 
   for line in agreed.lines() { Console.print(line) }
-  0
+  if simulation.job.has_given_up() { 3 } else { 0 }
 }

@@ -116,8 +116,10 @@ test "each delay's option, or its default, reaches the network" with scenarios {
 
   plan = Plan { size: 30, steps: 3, seed: 1, work, latency, notice_delay, random_crashes: 5 }
   var trace = ""
-  simulation =
-    simulator.run(plan, (tick, happening) => trace.add("{story.line(tick, happening)}\n"))
+  simulation = simulator.run(
+    plan,
+    (tick, happening) => trace.add("{story.line(tick, happening, plan.policy())}\n"),
+  )
   stdout = trace + (report.agreed(simulation) else panic("25 survive"))
   with_tool(() => {
     expect run_command("-n 30 --random-crashes 5 --trace {options}".trim())
@@ -128,13 +130,16 @@ test "each delay's option, or its default, reaches the network" with scenarios {
 test "a run with no survivors exits with 1" with scenarios {
   with_tool(() => {
     stderr = "survivors: every process crashed, so nobody is left to agree\n"
-    expect run_command("-n 3 --random-crashes 3") == CommandResult { exit_code: 1, stderr }
+    retries = each("", " --retries 1")
+    expect run_command("-n 3 --random-crashes 3{retries}") == CommandResult { exit_code: 1, stderr }
   })
 }
 
 test "a plan that can't happen exits with 2" with scenarios {
   (arguments, message) = each(
     ("-n 0", "--processes must be 1 to 4294967295"),
+    ("--retries -1", "--retries must be 0 to 4294967295"),
+    ("--retries 4294967296", "--retries must be 0 to 4294967295"),
     ("--crash 1", "--crash must be RANK:TICK, as in 0:250"),
     ("--crash 1:-5", "--crash must be RANK:TICK, as in 0:250"),
     (
@@ -185,6 +190,114 @@ test "a trace shows a replacement root recovering the decision of a dead one" wi
           message depth: 3, done at tick 5
         2 of 3 survived and agreed, with 5 messages
         crashed after voting in the last step, and not listed: 0
+
+        """,
+    }
+  })
+}
+
+test "a step with a failed check is redone" with scenarios {
+  with_tool(() => {
+    options = "-n 3 --steps 2 --retries 1 --fail 2:1:mass"
+    expect run_command("{options} {lockstep}") == CommandResult {
+      stdout: """
+        step 1 try 1: discard (1 failed check)
+          failed checks: mass
+          casualties:    none
+          message depth: 2, done at tick 3
+        step 1 try 2: keep
+          failed checks: none
+          casualties:    none
+          message depth: 2, done at tick 6
+        step 2 try 1: keep
+          failed checks: none
+          casualties:    none
+          message depth: 2, done at tick 9
+        3 of 3 survived and agreed, with 12 messages
+        steps kept: 2 of 2, tries: 3, ticks lost: 3 of 9
+
+        """,
+    }
+  })
+}
+
+test "casualties use no retries" with scenarios {
+  with_tool(() => {
+    options = "-n 4 --steps 2 --retries 0 --crash 0:0 --crash 3:6 --crash 2:20"
+    expect run_command("{options} {lockstep}") == CommandResult {
+      stdout: """
+        step 1 try 1: discard (1 new casualty)
+          failed checks: none
+          casualties:    0
+          message depth: 2, done at tick 3
+        step 1 try 2: keep
+          failed checks: none
+          casualties:    0
+          message depth: 2, done at tick 6
+        step 2 try 1: discard (1 new casualty)
+          failed checks: none
+          casualties:    0 3
+          message depth: 2, done at tick 9
+        step 2 try 2: keep
+          failed checks: none
+          casualties:    0 3
+          message depth: 2, done at tick 12
+        1 of 4 survived and agreed, with 13 messages
+        crashed after voting in the last step, and not listed: 2
+        steps kept: 2 of 2, tries: 4, ticks lost: 6 of 12
+
+        """,
+    }
+  })
+}
+
+test "a failed check needs a retry even if the try also has a new casualty" with scenarios {
+  with_tool(() => {
+    options = "-n 4 --steps 2 --retries 0 --fail 0:1:mass --crash 3:0 --crash 2:30"
+    expect run_command("{options} {lockstep}") == CommandResult {
+      exit_code: 3,
+      stdout: """
+        step 1 try 1: discard (1 failed check, 1 new casualty)
+          failed checks: mass
+          casualties:    3
+          message depth: 2, done at tick 3
+        2 of 4 survived and agreed, with 4 messages
+        crashed after voting in the last step, and not listed: 2
+        steps kept: 0 of 2, tries: 1, ticks lost: 3 of 3
+        gave up on step 1: mass
+
+        """,
+    }
+  })
+}
+
+test "a trace names each try" with scenarios {
+  with_tool(() => {
+    options = "-n 2 --steps 1 --retries 1 --fail 1:1:mass --trace"
+    expect run_command("{options} {lockstep}") == CommandResult {
+      stdout: """
+        tick 1: 0 votes in step 1 try 1
+        tick 1: 1 votes in step 1 try 1
+        tick 2: 0 gets 1's report on step 1 try 1
+        tick 2: 0 returns from step 1 try 1: failed checks mass, casualties none
+        tick 3: 1 gets 0's decision on step 1 try 1
+        tick 3: 1 returns from step 1 try 1: failed checks mass, casualties none
+        tick 3: 0 votes in step 1 try 2
+        tick 4: 1 votes in step 1 try 2
+        tick 5: 0 gets 1's report on step 1 try 2
+        tick 5: 0 returns from step 1 try 2: failed checks none, casualties none
+        tick 6: 1 gets 0's decision on step 1 try 2
+        tick 6: 1 returns from step 1 try 2: failed checks none, casualties none
+        step 1 try 1: discard (1 failed check)
+          failed checks: mass
+          casualties:    none
+          message depth: 2, done at tick 3
+        step 1 try 2: keep
+          failed checks: none
+          casualties:    none
+          message depth: 2, done at tick 6
+        2 of 2 survived and agreed, with 4 messages
+        steps kept: 1 of 1, tries: 2, ticks lost: 3 of 6
 
         """,
     }

@@ -3,9 +3,10 @@ import bitset { BitSet }
 import ./cluster { Cluster }
 import ./node { Checks, Decision }
 import ./simulator { Simulation }
+import ./timeline { Tick }
 import ./tree { Rank }
 
-// Returns what the survivors agreed on in each step, or none if nobody survived.
+// Returns what the survivors agreed on in each try, or none if nobody survived.
 pub fn agreed(simulation: Simulation) -> Text? {
   job = simulation.job
   survivors = job.survivors()
@@ -19,7 +20,7 @@ pub fn agreed(simulation: Simulation) -> Text? {
   var output = ""
   for index, decision in decisions {
     cost = simulation.costs[decision.round]
-    output.add("step {decision.attempt.step}: {verdict(decisions, index)}\n")
+    output.add("{job.policy.name(decision.attempt)}: {verdict(decisions, index)}\n")
     output.add("  failed checks: {flags(decision.failed)}\n")
     output.add("  casualties:    {ranges(decision.casualties)}\n")
     output.add("  message depth: {cost.depth}, done at tick {cost.end}\n")
@@ -27,12 +28,31 @@ pub fn agreed(simulation: Simulation) -> Text? {
 
   output.add("{survivors.size} of {job.nodes.size} survived and agreed, ")
   output.add("with {job.sent_count.with_noun("message", "messages")}\n")
-  unlisted = without(job.crashed, decisions[decisions.size - 1].casualties)
+  last = decisions[decisions.size - 1]
+  unlisted = without(job.crashed, last.casualties)
   if not unlisted.is_empty() {
     output.add("crashed after voting in the last step, and not listed: {ranges(unlisted)}\n")
   }
 
+  if job.policy.retries is not none { output.add("{totals(simulation, decisions)}\n") }
+  if job.has_given_up() {
+    output.add("gave up on step {last.attempt.step}: {flags(last.failed)}\n")
+  }
+
   output
+}
+
+// A try lasts from the end of the one before to its own, and that time is lost if it's discarded.
+fn totals(simulation: Simulation, decisions: [Frozen<Decision>]) -> Text {
+  var kept = 0, lost: Tick = 0, elapsed: Tick = 0
+  for index, decision in decisions {
+    end = simulation.costs[decision.round].end
+    if verdict(decisions, index) == "keep" { kept += 1 } else { lost += end - elapsed }
+    elapsed = end
+  }
+
+  steps = simulation.plan.steps
+  "steps kept: {kept} of {steps}, tries: {decisions.size}, ticks lost: {lost} of {elapsed}"
 }
 
 spec fn was_listed_before(decisions: [Frozen<Decision>], index: Int, rank: Int) -> Bool {

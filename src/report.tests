@@ -1,6 +1,7 @@
 // Compares the summary with one that's worked out from what happened in the run.
-import ./history { History, random_plan }
-import ./plan { Failure, Plan }
+import ./history { History, random_plan, random_plan_with_retries }
+import ./oracle { fails_in, move_after }
+import ./plan { Count, Failure, Plan }
 
 // Reads back a list such as "0 2-4".
 fn read_ranks(text: Str) -> List<Int> {
@@ -37,36 +38,62 @@ fn expect_true_summary(plan: Plan) {
   expect (summary is none) == survivors.is_empty()
 
   lines = (summary else return).lines()
-  var listed = List<Int>()
-  for index, decision in simulation.job.returned[survivors[survivors.size - 1]] {
-    step = index + 1
+  decisions = simulation.job.returned[survivors[survivors.size - 1]]
+  var listed = List<Int>(), ends: List<Tick> = [0], discarded = List<Size>()
+  for index, decision in decisions {
+    round = index + 1
+    move = move_after(decisions[..index], plan.policy())
+    :vote(step, number) = move else panic("round {round} is one too many")
+    heading = if plan.retries is none { "step {round}" } else { "step {step} try {number}" }
     block = lines[4 * index..]
     casualties = everyone.filter(rank => decision.casualties.has(rank))
     checks = decision.failed.keys().sorted()
     new_count = casualties.count(rank => not listed.has(rank))
-    expect block[0] == "step {step}: {expected_verdict(checks.size, new_count)}"
+    expect block[0] == "{heading}: {expected_verdict(checks.size, new_count)}"
     expect after(block[1], "  failed checks: ")
       == if checks.is_empty() { "none" } else { checks.join(" ") }
     expect read_ranks(after(block[2], "  casualties:    ")) == casualties
 
-    end = everyone.filter_map(rank => record.returns.get((rank, step))?.tick).max() else 0
-    expect block[3] == "  message depth: {simulation.costs[step].depth}, done at tick {end}"
+    end = everyone.filter_map(rank => record.returns.get((rank, round))?.tick).max() else 0
+    expect block[3] == "  message depth: {simulation.costs[round].depth}, done at tick {end}"
+    expect end >= ends[index]
+    ends.push(end)
 
-    // Keeping a step is safe: all that were still in the job voted, and none failed a check.
+    // Keeping a try is safe: all that were still in the job voted, and none failed a check.
     if block[0].ends_with("keep") {
-      expect everyone.all(rank => listed.has(rank) or record.votes.has((rank, step)))
-      expect plan.failures.all(failure => failure.step != step or listed.has(failure.rank))
+      expect everyone.all(rank => listed.has(rank) or record.votes.has((rank, round)))
+      expect plan.failures.all(failure => not fails_in(failure, move) or listed.has(failure.rank))
+    } else {
+      discarded.push(round)
     }
 
     listed = casualties
   }
 
-  ending = lines[4 * plan.steps..]
+  var ending = copy lines[4 * decisions.size..]
+  has_given_up = move_after(decisions, plan.policy()) is :give_up(_)
+  expect simulation.job.has_given_up() == has_given_up
+
+  kept = decisions.size - discarded.size
+  if has_given_up {
+    checks = decisions[decisions.size - 1].failed.keys().sorted()
+    expect ending.pop() == "gave up on step {kept + 1}: {checks.join(" ")}"
+  }
+
+  if plan.retries is none {
+    expect decisions.size == plan.steps
+  } else {
+    lost = discarded.sum(round => ends[round] - ends[round - 1])
+    ticks = "ticks lost: {lost} of {ends[decisions.size]}"
+    expect ending.pop() == "steps kept: {kept} of {plan.steps}, tries: {decisions.size}, {ticks}"
+    expect (kept == plan.steps) != has_given_up
+  }
+
   messages = record.trips.size.with_noun("message", "messages")
   expect ending[0] == "{survivors.size} of {plan.size} survived and agreed, with {messages}"
 
   late = everyone.filter(rank => record.crashes.has(rank) and not listed.has(rank))
-  expect late.all(rank => record.votes.has((rank, plan.steps)))
+  expect late.all(rank => record.votes.has((rank, decisions.size)))
   expect ending.size == if late.is_empty() { 1 } else { 2 }
   if ending.get(1) is some(line) {
     expect read_ranks(after(line, "crashed after voting in the last step, and not listed: "))
@@ -76,11 +103,17 @@ fn expect_true_summary(plan: Plan) {
 
 test "the summary says what happened" (seed: u32) { expect_true_summary(random_plan(seed)) }
 
+test "the summary says what happened with retries" (seed: u32) {
+  expect_true_summary(random_plan_with_retries(seed))
+}
+
 test "the summary says what happened when kept and discarded steps are mixed" {
+  retries = each<Count?>(none, 0)
   for seed in 0..100 {
     expect_true_summary(Plan {
       size: 9,
       steps: 8,
+      retries,
       seed,
       latency: 3,
       notice_delay: 5,

@@ -37,3 +37,8 @@ pub fn Policy.gives_up_before(self, next: Try) -> Bool {
 }
 
 pub fn Policy.allows(self, next: Try) -> Bool { next.step <= @steps and not @gives_up_before(next) }
+
+// Without retries, a step has only one try, which goes by the step's name.
+pub fn Policy.name(self, attempt: Try) -> Text {
+  if @retries is none { "step {attempt.step}" } else { "step {attempt.step} try {attempt.number}" }
+}

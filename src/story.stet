@@ -1,7 +1,7 @@
 // The lines that --trace prints, one for each thing that happens in a run.
 import ./node { Decision, Message }
 import ./report { flags, ranges }
-import ./retry { Try }
+import ./retry { Policy, Try }
 import ./timeline { Tick }
 import ./tree { Rank }
 
@@ -23,24 +23,24 @@ pub type Happening =
   | carried(Parcel, Fate)
   | returned(Rank, Frozen<Decision>)
 
-pub fn line(tick: Tick, happening: Happening) -> Text {
+pub fn line(tick: Tick, happening: Happening, policy: Policy) -> Text {
   description = match happening {
-    :voted(rank, attempt) => "{rank} votes in step {attempt.step}"
+    :voted(rank, attempt) => "{rank} votes in {policy.name(attempt)}"
     :crashed(rank) => "{rank} crashes"
     :noticed(rank, casualty) => "{rank} is told that {casualty} crashed"
-    :carried(parcel, fate) => journey(parcel, fate)
+    :carried(parcel, fate) => journey(parcel, fate, policy)
     :returned(rank, decision) => {
       outcome = "failed checks {flags(decision.failed)}, casualties {ranges(decision.casualties)}"
-      "{rank} returns from step {decision.attempt.step}: {outcome}"
+      "{rank} returns from {policy.name(decision.attempt)}: {outcome}"
     }
   }
 
   "tick {tick}: {description}"
 }
 
-fn journey(parcel: Parcel, fate: Fate) -> Text {
+fn journey(parcel: Parcel, fate: Fate, policy: Policy) -> Text {
   kind = if parcel.is_report { "report" } else { "decision" }
-  what = "{parcel.sender}'s {kind} on step {parcel.attempt.step}"
+  what = "{parcel.sender}'s {kind} on {policy.name(parcel.attempt)}"
   match fate {
     :accepted => "{parcel.recipient} gets {what}"
     :ignored => "{parcel.recipient} ignores {what}, knowing of the crash"
@@ -58,5 +58,5 @@ test "a message's line says what became of it" {
   )
 
   parcel = Parcel { sender: 4, recipient: 1, attempt: Try { step: 2 }, is_report: true }
-  expect line(9, :carried(parcel, fate)) == "tick 9: {text}"
+  expect line(9, :carried(parcel, fate), Policy { steps: 2 }) == "tick 9: {text}"
 }
