@@ -20,10 +20,16 @@ fn World.new(size: Size, steps: Size, max_crashes: Size) -> World {
   World { job: Cluster(size, policy, failures), policy, max_crashes, failures }
 }
 
-// Step 1 has no failed check, so a dying root may keep it while the survivors redo it. Everyone
-// fails a check in step 2, so a vote that's counted in the wrong try shows.
+// The first try has no failed check, so a dying root may keep it while the survivors redo it.
+// Either way, each process next fails a check of its own, so a vote that's counted in the wrong try
+// shows.
 fn World.redoing(size: Size, retries: Size, max_crashes: Size) -> World {
-  failures = List.filled_by(size, rank => Failure { rank, step: 2, check: "{rank}.2" })
+  var failures = List<Failure>()
+  for rank in 0..size {
+    failures.push(Failure { rank, step: 1, check: "{rank}.1.2", tries: :range(2, 2) })
+    failures.push(Failure { rank, step: 2, check: "{rank}.2.1" })
+  }
+
   policy = Policy { steps: 2, retries }
   World { job: Cluster(size, policy, failures), policy, max_crashes, failures }
 }

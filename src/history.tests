@@ -4,7 +4,7 @@ import random
 import ./cluster { Cluster, MessageId }
 import ./node { Message }
 import ./oracle { move_after }
-import ./plan { Count, Crash, Failure, Plan }
+import ./plan { Count, Crash, Failure, Plan, Positive }
 import ./simulator { Simulation }
 import ./story { Fate, Happening, Parcel }
 import ./timeline { Tick }
@@ -140,5 +140,16 @@ pub fn random_plan(seed: u32) -> Plan {
 }
 
 pub fn random_plan_with_retries(seed: u32) -> Plan {
-  Plan { ..random_plan(seed), retries: Count(seed % 3) }
+  var rng = random.new(~seed), plan = random_plan(seed)
+  plan.retries = Count(rng.below(5))
+  for edit failure in plan.failures {
+    first = Positive(rng.between(1, 3))
+    failure.tries = match rng.below(8) {
+      0 => some(:all)
+      1 | 2 => none
+      else => some(:range(first, Positive(first + rng.below(3))))
+    }
+  }
+
+  plan
 }

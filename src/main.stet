@@ -10,11 +10,12 @@ import ./story
 // Ranks count from 0 and steps from 1. Each delay is random, from 1 tick to the number given.
 // With --retries, a try that's only discarded for new casualties is redone for free. If a check
 // fails and its step has no retry left, the survivors give up, and the exit code is 3.
+// TRIES needs --retries. It's one try, a range or every try, as in 2, 1-3 or all.
 data Options {
   processes: Positive = 4096,    // how many processes start
   steps: Positive = 3,           // how many time steps they vote on
   retries: Count?,               // redo each discarded step, up to N times for failed checks
-  failures: List<Failure>,       // have a process fail a check in a step
+  failures: List<Failure>,       // fail a check in a step's first try, or in its TRIES
   crashes: List<Crash>,          // kill a process at a tick
   random_crashes: Count = 0,     // kill N other processes, at random moments
   work: Positive = 50,           // the longest time from a try's start to a process's vote
@@ -26,7 +27,7 @@ data Options {
 
 Options is cli.Cli {
   processes as "-n --processes",
-  failures as "--fail RANK:STEP:CHECK",
+  failures as "--fail RANK:STEP:CHECK[:TRIES]",
   crashes as "--crash RANK:TICK",
   work as "--work TICKS",
   latency as "--latency TICKS",

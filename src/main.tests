@@ -135,6 +135,9 @@ test "a run with no survivors exits with 1" with scenarios {
   })
 }
 
+const bad_failure = "--fail must be RANK:STEP:CHECK, as in 17:1:mass, where CHECK has letters, digits or _ and isn't none"
+  + ". With --retries it may end in :2, :1-3 or :all, for tries from 1 to 4294967295"
+
 test "a plan that can't happen exits with 2" with scenarios {
   (arguments, message) = each(
     ("-n 0", "--processes must be 1 to 4294967295"),
@@ -142,10 +145,10 @@ test "a plan that can't happen exits with 2" with scenarios {
     ("--retries 4294967296", "--retries must be 0 to 4294967295"),
     ("--crash 1", "--crash must be RANK:TICK, as in 0:250"),
     ("--crash 1:-5", "--crash must be RANK:TICK, as in 0:250"),
-    (
-      "--fail 1:1:",
-      "--fail must be RANK:STEP:CHECK, as in 17:1:mass, where CHECK has letters, digits or _ and isn't none",
-    ),
+    ("--fail 1:1:", bad_failure),
+    ("-n 3 --retries 1 --fail 1:1:mass:3-2", bad_failure),
+    ("--fail 1:1:mass:1", "--fail can only name tries with --retries"),
+    ("--fail 1:1:mass:all", "--fail can only name tries with --retries"),
     ("-n 4 --crash 4:0", "rank 4 can't crash, since the ranks are 0 to 3"),
     ("-n 4 --fail 4:1:cfl", "rank 4 can't fail a check, since the ranks are 0 to 3"),
     ("--fail 0:0:cfl", "no check can fail in step 0, since the steps are 1 to 3"),
@@ -298,6 +301,99 @@ test "a trace names each try" with scenarios {
           message depth: 2, done at tick 6
         2 of 2 survived and agreed, with 4 messages
         steps kept: 1 of 1, tries: 2, ticks lost: 3 of 6
+
+        """,
+    }
+  })
+}
+
+test "the survivors give up when a step's retries run out" with scenarios {
+  with_tool(() => {
+    options = "-n 7 --steps 3 --retries 2 --fail 5:2:cfl:all --fail 3:2:nan:2-3 --fail 1:3:mass"
+    expect run_command("{options} {lockstep}") == CommandResult {
+      exit_code: 3,
+      stdout: """
+        step 1 try 1: keep
+          failed checks: none
+          casualties:    none
+          message depth: 4, done at tick 5
+        step 2 try 1: discard (1 failed check)
+          failed checks: cfl
+          casualties:    none
+          message depth: 4, done at tick 10
+        step 2 try 2: discard (2 failed checks)
+          failed checks: cfl nan
+          casualties:    none
+          message depth: 4, done at tick 15
+        step 2 try 3: discard (2 failed checks)
+          failed checks: cfl nan
+          casualties:    none
+          message depth: 4, done at tick 20
+        7 of 7 survived and agreed, with 48 messages
+        steps kept: 1 of 3, tries: 4, ticks lost: 15 of 20
+        gave up on step 2: cfl nan
+
+        """,
+    }
+  })
+}
+
+test "a try that was redone for free still counts in the numbering" with scenarios {
+  with_tool(() => {
+    options = "-n 4 --steps 2 --retries 1 --fail 1:1:mass:2 --fail 2:2:nan --crash 3:0"
+    expect run_command("{options} {lockstep}") == CommandResult {
+      stdout: """
+        step 1 try 1: discard (1 new casualty)
+          failed checks: none
+          casualties:    3
+          message depth: 2, done at tick 3
+        step 1 try 2: discard (1 failed check)
+          failed checks: mass
+          casualties:    3
+          message depth: 2, done at tick 6
+        step 1 try 3: keep
+          failed checks: none
+          casualties:    3
+          message depth: 2, done at tick 9
+        step 2 try 1: discard (1 failed check)
+          failed checks: nan
+          casualties:    3
+          message depth: 2, done at tick 12
+        step 2 try 2: keep
+          failed checks: none
+          casualties:    3
+          message depth: 2, done at tick 15
+        3 of 4 survived and agreed, with 20 messages
+        steps kept: 2 of 2, tries: 5, ticks lost: 9 of 15
+
+        """,
+    }
+  })
+}
+
+test "a check that always fails stops mattering once its process dies" with scenarios {
+  with_tool(() => {
+    options = "-n 3 --steps 1 --retries 4294967295 --fail 2:1:nan:all --fail 0:1:mass:9 --crash 2:7"
+    expect run_command("{options} {lockstep}") == CommandResult {
+      stdout: """
+        step 1 try 1: discard (1 failed check)
+          failed checks: nan
+          casualties:    none
+          message depth: 2, done at tick 3
+        step 1 try 2: discard (1 failed check)
+          failed checks: nan
+          casualties:    none
+          message depth: 2, done at tick 6
+        step 1 try 3: discard (1 new casualty)
+          failed checks: none
+          casualties:    2
+          message depth: 2, done at tick 9
+        step 1 try 4: keep
+          failed checks: none
+          casualties:    2
+          message depth: 2, done at tick 12
+        2 of 3 survived and agreed, with 12 messages
+        steps kept: 1 of 1, tries: 4, ticks lost: 9 of 12
 
         """,
     }

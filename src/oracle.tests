@@ -28,7 +28,13 @@ pub fn move_after(results: [Frozen<Decision>], policy: Policy) -> Move {
   if step > policy.steps { :finish } else { :vote(step, number) }
 }
 
-pub fn fails_in(failure: Failure, move: Move) -> Bool { move == :vote(failure.step, 1) }
+pub fn fails_in(failure: Failure, move: Move) -> Bool {
+  :vote(step, number) = move else return false
+  if step != failure.step { return false }
+  tries = failure.tries else :range(1, 1)
+  :range(first, last) = tries else return true
+  number >= first and number <= last
+}
 
 // The process voted in this round, and took it for this try.
 fn voted_in(job: Cluster, policy: Policy, rank: Size, index: Size, move: Move) -> Bool {

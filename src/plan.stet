@@ -21,27 +21,55 @@ pub Crash is FromText {
   }
 }
 
-// One process's check that fails in the first try of one step.
-pub data Failure { rank: Rank, step: Size, check: Text }
+// Some of a step's tries. A range includes both ends.
+pub type Tries = range(first: Positive, last: Positive) | all
 
-pub fn Failure.is_in(self, attempt: Try) -> Bool { @step == attempt.step and attempt.number == 1 }
+// One process's check that fails in one step. If it names no tries, it fails in the first.
+pub data Failure { rank: Rank, step: Size, check: Text, tries: Tries? = none }
+
+pub fn Failure.is_in(self, attempt: Try) -> Bool {
+  @step == attempt.step and match @tries {
+    none => attempt.number == 1
+    some(:range(first, last)) => first <= attempt.number <= last
+    some(:all) => true
+  }
+}
 
 pub Failure is Shown {
-  fn text(self) -> Text { "{@rank}:{@step}:{@check}" }
+  fn text(self) -> Text {
+    tries = match @tries {
+      none => ""
+      some(:range(first, last)) => ":{first}-{last}"
+      some(:all) => ":all"
+    }
+
+    "{@rank}:{@step}:{@check}{tries}"
+  }
 }
 
 pub Failure is FromText {
   misfit =
     "must be RANK:STEP:CHECK, as in 17:1:mass, where CHECK has letters, digits or _ and isn't none"
+      + ". With --retries it may end in :2, :1-3 or :all, for tries from 1 to 4294967295"
 
   fn read(text: Str) -> Failure? {
-    [rank, step, check] = text.split(':').list() else return none
-    if not is_check_name(check) { return none }
-    Failure { rank: try read_count(rank), step: try read_count(step), check }
+    parts = text.split(':').list()
+    [rank, step, check, ..] = parts else return none
+    if parts.size > 4 or not is_check_name(check) { return none }
+    tries = if parts.get(3) is some(named) { some(try read_tries(named)) } else { none }
+    Failure { rank: try read_count(rank), step: try read_count(step), check, tries }
   }
 }
 
 fn read_count(text: Str) -> Count? { Count.of(try text.parse_digits(10)) }
+
+fn read_tries(text: Str) -> Tries? {
+  if text == "all" { return :all }
+  (from, to) = text.cut('-')
+  first = try Positive.of(try read_count(from))
+  last = try Positive.of(try read_count(to else from))
+  if first <= last { :range(first, last) } else { none }
+}
 
 // "none" is what's printed when no check failed.
 fn is_check_name(name: Str) -> Bool {
@@ -79,6 +107,10 @@ pub fn Plan.problem(self) -> LogLine? {
 
   if @failures.first_where(failure => not 1 <= failure.step <= @steps) is some(failure) {
     return "no check can fail in step {failure.step}, since the steps are 1 to {@steps}"
+  }
+
+  if @retries is none and @failures.any(failure => failure.tries is not none) {
+    return "--fail can only name tries with --retries"
   }
 
   spared = @size - Set.of(@crashes.map(crash => crash.rank)).size
