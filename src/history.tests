@@ -73,6 +73,8 @@ fn Replay.follow(edit self, tick: Tick, happening: Happening) {
     :carried(parcel, fate) => @carry(parcel, fate)
     :returned(rank, decision) => {
       expect @job.returned[rank].last() == decision
+      expect move_after(@job.returned[rank][..decision.round - 1], @job.policy)
+        == :vote(decision.attempt.step, decision.attempt.number)
       @record.returns[(rank, decision.round)] = @now
     }
   }
@@ -94,6 +96,12 @@ fn Replay.carry(edit self, parcel: Parcel, fate: Fate) {
 
   message = @job.in_flight[ids[0]]
   recipient = @job.nodes[message.recipient]
+
+  // The parcel names the try as its sender counted it.
+  earlier = if parcel.is_report { message.latest.round } else { message.latest.round - 1 }
+  expect move_after(@job.returned[message.sender][..earlier], @job.policy)
+    == :vote(parcel.attempt.step, parcel.attempt.number)
+
   @record.trips.push(Trip {
     message,
     start: @starts[ids[0]],

@@ -399,3 +399,28 @@ test "a check that always fails stops mattering once its process dies" with scen
     }
   })
 }
+
+test "a dying process that goes on to the next step leaves no flag in the redone one"
+    with scenarios {
+  with_tool(() => {
+    // Rank 2 alone hears that the root kept step 1. It fails a check in step 2, and dies.
+    options = "-n 3 --steps 2 --retries 0 --fail 2:2:nan --crash 0:3 --crash 2:5 --seed 4"
+    outcome = run_command("{options} --trace {lockstep}")
+    expect outcome.exit_code == 0
+    expect outcome.stdout.lines().filter(line => line.starts_with("tick"))[9..] == [
+      "tick 3: 2 returns from step 1 try 1: failed checks none, casualties none",
+      "tick 4: 1 is told that 0 crashed",
+      "tick 4: 2 is told that 0 crashed",
+      "tick 4: 2 votes in step 2 try 1",
+      "tick 5: 2 crashes",
+      "tick 5: 2's decision on step 1 try 1 is lost on its way to 1",
+      "tick 5: 2's report on step 2 try 1 is lost on its way to 1",
+      "tick 6: 1 is told that 2 crashed",
+      "tick 6: 1 returns from step 1 try 1: failed checks none, casualties 0 2",
+      "tick 7: 1 votes in step 1 try 2",
+      "tick 7: 1 returns from step 1 try 2: failed checks none, casualties 0 2",
+      "tick 8: 1 votes in step 2 try 1",
+      "tick 8: 1 returns from step 2 try 1: failed checks none, casualties 0 2",
+    ]
+  })
+}

@@ -1,7 +1,7 @@
 // The simulated network does what the options and NOTES.md say. The range for each count allows
 // about four standard deviations either way, so it doesn't depend on lucky seeds.
 import ./history { History, Record, Trip }
-import ./plan { Crash, Plan }
+import ./plan { Crash, Failure, Plan }
 import ./timeline { Tick }
 
 // Runs in which many die while messages are in flight.
@@ -104,6 +104,45 @@ test "random crashes are spread over a longer time when work and messages are sl
 
   // A message takes three ticks on average, and there are three levels to go up and down.
   expect distinct(ticks) == one_to(4 + 2 * 3 * 3)
+}
+
+test "a random crash waits for its step to begin, and doesn't happen if nobody begins it" {
+  // Every try takes seven ticks, and the root is the first to return from each. It begins step 2 at
+  // tick 67, after ten tries of step 1, or else gives up there.
+  failures: List<Failure> = [Failure { rank: 7, step: 1, check: "cfl", tries: :range(1, 9) }]
+  plan = Plan { size: 8, steps: 2, retries: 9, failures, random_crashes: 1 }
+  var ticks = List<Tick>()
+  for seed in 0..300 {
+    crashes = History.of(Plan { ..plan, seed }).record.crashes
+    early = crashes.values().filter(tick => tick <= 7)
+    expect History.of(Plan { ..plan, seed, retries: 8 }).record.crashes.values() == early
+    ticks.extend(crashes.values())
+  }
+
+  expect ticks.size == 300
+  expect distinct(ticks) == one_to(7) + one_to(7).map(tick => 67 + tick)
+}
+
+test "a step's random crashes happen even if only a dying process begins it" {
+  // The root keeps step 1 at tick 2, and dies. If neither child hears of it, they give up on
+  // step 1.
+  failures: List<Failure> = List.filled_by(2, child => Failure {
+    rank: child + 1,
+    step: 1,
+    check: "cfl",
+    tries: :range(2, 2),
+  })
+
+  crashes: List<Crash> = [Crash { rank: 0, tick: 3 }]
+  var gave_up = 0
+  for seed in 0..200 {
+    plan = Plan { size: 3, steps: 2, retries: 0, seed, failures, crashes, random_crashes: 1 }
+    run = History.of(plan)
+    expect run.record.crashes.size == 2 or not run.record.returns.has((0, 1))
+    if run.simulation.job.has_given_up() and run.record.returns.has((0, 1)) { gave_up += 1 }
+  }
+
+  expect gave_up > 0
 }
 
 test "a named rank dies at its earliest tick, and is never picked at random" (seed: u32) {

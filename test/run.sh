@@ -23,3 +23,19 @@ expect_line '^9000 of 10000 survived and agreed'
 
 "$PROGRAM" -n 2000 --random-crashes 1999 > out
 expect_line '^1 of 2000 survived and agreed'
+
+# With retries, the job finishes. Casualties use none.
+"$PROGRAM" -n 4096 --steps 20 --random-crashes 10 --retries 0 > out
+expect_line '^4086 of 4096 survived and agreed'
+expect_line '^steps kept: 20 of 20, '
+
+# Retries that aren't used, and tries and steps that aren't reached, cost nothing.
+most=4294967295
+"$PROGRAM" -n 4096 --retries $most --fail 9:2:cfl:1-40 --fail 9:3:nan:2-$most > out
+expect_line '^steps kept: 3 of 3, tries: 43, '
+
+status=0
+"$PROGRAM" -n 2 --steps $most --retries 2000 --fail 1:2:nan:all --work 1 --latency 1 > out || status=$?
+[ $status -eq 3 ]
+expect_line "^steps kept: 1 of $most, tries: 2002, ticks lost: 6003 of 6006$"
+expect_line '^gave up on step 2: nan$'
