@@ -248,7 +248,9 @@ fn Node.message_to(self, recipient: Rank, take votes: Checks?) -> Message {
 fn Node.finish(edit self, take decision: Frozen<Decision>) {
   proved require decision.round > @latest.round
 
-  has_new_casualty = not @latest.casualties.has_all(decision.casualties)
+  // Comparing the lists is slow in a large job, and only matters if steps are redone.
+  has_new_casualty =
+    @policy.retries is not none and not @latest.casualties.has_all(decision.casualties)
   @next = @policy.after(@next, not decision.failed.is_empty(), has_new_casualty)
   @latest = decision
   @informed.clear()
