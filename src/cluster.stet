@@ -1,6 +1,6 @@
 // All the processes of a job, and the messages between them. Each public method is one thing that
 // can happen. The caller chooses their order, so there's no time here.
-part proofs/flags, proofs/pace, proofs/agreement, proofs/progress
+part proofs/flags, proofs/pace, proofs/agreement, proofs/tries, proofs/progress
 
 import bitset { BitSet }
 import ./node { Checks, Decision, Message, Node }
@@ -35,6 +35,10 @@ pub type Cluster {
     every decision in decisions { is_right(decision, @failures, @votes_cast, @crashed) }
   }
   claim every decisions in @returned { keeps_casualties(decisions) }
+
+  // Each result, and each next move, is for the try that the process's own results call for.
+  claim every decisions in @returned { are_in_order(decisions, @policy) }
+  claim all_know_their_try(@nodes, @returned, @policy)
 
   // Each process keeps the last decision that it returned, and no survivor lacks an earlier one.
   claim every rank, decisions in @returned {
@@ -80,6 +84,13 @@ pub type Cluster {
   claim reporters_are_held(@nodes, @in_flight, @crashed)
   claim keeps_casualties(@chosen)
   claim follows_the_chosen(@chosen, @returned, @nodes, @in_flight, @crashed)
+  claim are_in_order(@chosen, @policy)
+  claim heeded_are_in_step(@chosen, @nodes, @in_flight, @crashed, @policy)
+  claim every process in @nodes {
+    if process.latest.round == 0 {
+      every rank: Int { not process.latest.casualties.has(rank) }
+    }
+  }
 
 // Only the dead are listed, and everyone else voted in the round. Only checks that failed in a vote
 // are flagged, and every one is flagged unless its process is listed. So a survivor's always is.
@@ -107,6 +118,38 @@ spec fn keeps_casualties(decisions: [Frozen<Decision>]) -> Bool {
     every earlier in 0..later {
       is_within(decisions[earlier].casualties, decisions[later].casualties)
     }
+  }
+}
+
+pub spec fn was_listed_before(decisions: [Frozen<Decision>], index: Int, rank: Int) -> Bool {
+  0 < index <= decisions.size and decisions[index - 1].casualties.has(rank)
+}
+
+// The try had no failed check and no new casualty.
+pub spec fn is_kept(decisions: [Frozen<Decision>], index: Int) -> Bool {
+  0 <= index < decisions.size and decisions[index].failed.is_empty() and every rank: Int {
+    if decisions[index].casualties.has(rank) { was_listed_before(decisions, index, rank) }
+  }
+}
+
+// `attempt` is the try that's called for after the first `count` of these results.
+spec fn comes_next(
+  attempt: Try,
+  decisions: [Frozen<Decision>],
+  count: Int,
+  policy: Policy,
+) -> Bool {
+  opaque
+
+  if count == 0 { return attempt == Try {} }
+  if not 0 < count <= decisions.size { return false }
+  last = decisions[count - 1]
+  policy.follows(attempt, last.attempt, not last.failed.is_empty(), is_kept(decisions, count - 1))
+}
+
+spec fn are_in_order(decisions: [Frozen<Decision>], policy: Policy) -> Bool {
+  every index, decision in decisions {
+    comes_next(decision.attempt, decisions, index, policy) and policy.allows(decision.attempt)
   }
 }
 
@@ -332,15 +375,31 @@ pub fn Cluster.deliver(edit self, id: MessageId) -> List<MessageId> {
   prove message.latest.round <= @votes_cast[rank]
   prove node_is_truthful(@nodes[rank], @failures, @votes_cast, @crashed)
   prove message_is_truthful(message, @failures, @votes_cast, @crashed)
+  spec earlier_returned = @returned[rank]
+  proof same_results_same_tries(earlier_returned, @chosen, @policy)
   @nodes[rank].receive(message)
+  record_return(edit @returned[rank], @nodes[rank].latest)
+  prove starts(@returned[rank], @chosen)
+  prove keeps_casualties(@returned[rank])
+  prove if @nodes[rank].latest.round > earlier_nodes[rank].latest.round {
+    are_in_order(@returned[rank], @policy)
+      and comes_next(@nodes[rank].next, @returned[rank], @returned[rank].size, @policy)
+  } by {
+    returning_keeps_order(earlier_nodes[rank], @nodes[rank], earlier_returned, @returned[rank])
+  }
+
+  // So a report that it counts is for the try that it's in.
+  proof same_results_same_tries(@returned[rank], @chosen, @policy)
+  prove if would_accept(earlier_nodes, message)
+      and message.latest.round == @nodes[rank].latest.round {
+    message.next == @nodes[rank].next
+  }
+
   prove node_is_truthful(@nodes[rank], @failures, @votes_cast, @crashed)
   proof receiving_keeps_holds(earlier_nodes, @nodes, earlier_flight, @in_flight, @crashed, id)
   proof receiving_keeps_words(
     earlier_nodes, @nodes, earlier_flight, @in_flight, @crashed, id, message,
   )
-  record_return(edit @returned[rank], @nodes[rank].latest)
-  prove starts(@returned[rank], @chosen)
-  prove keeps_casualties(@returned[rank])
   @act(rank)
 }
 
@@ -365,8 +424,18 @@ fn Cluster.act(edit self, rank: Rank) -> List<MessageId> {
   spec finished = @nodes[rank].latest.round
   spec earlier = @nodes
   proof none_outruns_a_ready_root(@nodes, @in_flight, @crashed, rank)
+  spec earlier_returned = @returned[rank]
+  proof same_results_same_tries(earlier_returned, @chosen, @policy)
   outgoing = @nodes[rank].act()
   record_return(edit @returned[rank], @nodes[rank].latest)
+  proof same_results_same_tries(earlier_returned, @returned[rank], @policy)
+  prove if @nodes[rank].latest.round > finished {
+    are_in_order(@returned[rank], @policy)
+      and comes_next(@nodes[rank].next, @returned[rank], @returned[rank].size, @policy)
+  } by {
+    returning_keeps_order(earlier[rank], @nodes[rank], earlier_returned, @returned[rank])
+  }
+
   proof acting_keeps_holds(earlier, @nodes, @in_flight, @crashed, rank)
   @chosen = proof_only(if @nodes[rank].latest.round > finished { @returned[rank] } else { @chosen })
   var sent = List<MessageId>()
@@ -396,6 +465,7 @@ fn Cluster.send(edit self, message: Message) -> MessageId {
     id == result or identical(@in_flight.get(id), (old @in_flight).get(id))
   }
 
+  proof same_results_same_tries(@returned[message.sender], @chosen, @policy)
   id = @sent_count
   spec earlier = @in_flight
   @in_flight[id] = message

@@ -19,6 +19,13 @@ pub data Decision {
   casualties: BitSet,  // Includes those of earlier rounds.
 }
 
+// No check failed, and it lists nobody that the `previous` round didn't.
+pub spec fn Decision.is_kept_after(self, previous: Decision) -> Bool {
+  @failed.is_empty() and every rank: Int {
+    if @casualties.has(rank) { previous.casualties.has(rank) }
+  }
+}
+
 // Every message carries all that its sender knows, so messages may arrive in any order.
 pub data Message {
   sender: Rank,
@@ -49,6 +56,7 @@ pub type Node {
   pub readonly reported_to: Rank? = none,
 }
   claim if @reported_to is some(above) { leads(@dead, above, @rank) }
+  claim if @has_voted { not @has_stopped() }
   claim every method { (old self).sends_used() <= @sends_used() }
 
 // Its own vote is in, and so is a report for everyone under `top` that it doesn't know to be dead.
@@ -109,11 +117,19 @@ pub spec fn Node.may_send(self, message: Message) -> Bool {
     }
 }
 
+// It has moved on from the try that it was in `before`, as its own results call for.
+pub spec fn Node.has_counted_since(self, before: Node) -> Bool {
+  is_kept = @latest.is_kept_after(before.latest)
+  @policy.follows(@next, before.next, not @latest.failed.is_empty(), is_kept)
+}
+
 // It's the root, and has turned all the votes that it had `before` into a decision.
 pub spec fn Node.has_decided_since(self, before: Node) -> Bool {
   is_lowest(before.dead, before.rank)
     and before.has_heard_all_under(0)
     and @latest.round == before.latest.round + 1
+    and @latest.attempt == before.next
+    and @has_counted_since(before)
     and identical(@latest.failed, before.failed)
     and identical(@latest.casualties, before.dead)
     and not @has_voted
@@ -124,6 +140,7 @@ pub spec fn Node.has_decided_since(self, before: Node) -> Bool {
 // It has taken nothing in and decided nothing since `before`.
 pub spec fn Node.has_only_sent_since(self, before: Node) -> Bool {
   identical(@latest, before.latest)
+    and @next == before.next
     and @has_voted == before.has_voted
     and identical(@failed, before.failed)
     and identical(@heard, before.heard)
@@ -163,6 +180,11 @@ pub fn Node.notice(edit self, casualty: Rank) { @dead.add(casualty) }
 
 pub fn Node.receive(edit self, message: Message) {
   claim @has_received_since(old self, message)
+  claim if @latest.round > old @latest.round {
+    @has_counted_since(old self)
+  } else {
+    @next == old @next
+  }
 
   // This process may already have told a new parent that it has no decision. If it took one from
   // the dead now, a replacement root could make another.
@@ -189,6 +211,7 @@ pub fn Node.receive(edit self, message: Message) {
 // decided before it.
 pub fn Node.act(edit self) -> List<Message> {
   claim @rank == old @rank and @size == old @size and identical(@dead, old @dead)
+  claim @policy == old @policy
   claim @has_only_sent_since(old self) or @has_decided_since(old self)
   claim if @rank < @size {
     every message in result { @may_send(message) }
@@ -247,6 +270,7 @@ fn Node.message_to(self, recipient: Rank, take votes: Checks?) -> Message {
 
 fn Node.finish(edit self, take decision: Frozen<Decision>) {
   proved require decision.round > @latest.round
+  claim @has_counted_since(old self)
 
   // Comparing the lists is slow in a large job, and only matters if steps are redone.
   has_new_casualty =

@@ -1,6 +1,6 @@
 // What the command prints about a finished run.
 import bitset { BitSet }
-import ./cluster { Cluster }
+import ./cluster { Cluster, is_kept, was_listed_before }
 import ./node { Checks, Decision }
 import ./simulator { Simulation }
 import ./timeline { Tick }
@@ -55,10 +55,6 @@ fn totals(simulation: Simulation, decisions: [Frozen<Decision>]) -> Text {
   "steps kept: {kept} of {steps}, tries: {decisions.size}, ticks lost: {lost} of {elapsed}"
 }
 
-spec fn was_listed_before(decisions: [Frozen<Decision>], index: Int, rank: Int) -> Bool {
-  0 < index <= decisions.size and decisions[index - 1].casualties.has(rank)
-}
-
 // A try is only kept if every process that wasn't already a casualty voted in it, and failed
 // nothing.
 pub proof fn keeping_is_safe(job: Cluster, rank: Rank, index: Size, other: Rank) {
@@ -74,10 +70,7 @@ pub proof fn keeping_is_safe(job: Cluster, rank: Rank, index: Size, other: Rank)
 // A try is kept if no check failed and it has no new casualty.
 fn verdict(decisions: [Frozen<Decision>], index: Size) -> Text {
   require index < decisions.size
-  claim (result == "keep")
-    == (decisions[index].failed.is_empty() and every rank: Rank {
-      if decisions[index].casualties.has(rank) { was_listed_before(decisions, index, rank) }
-    })
+  claim (result == "keep") == is_kept(decisions, index)
 
   decision = decisions[index]
   earlier = if index == 0 { BitSet.new() } else { decisions[index - 1].casualties }

@@ -170,9 +170,12 @@ proof fn neighbors_are_level(job: Cluster, leader: Rank, child: Rank) {
   require job.is_on_track() and job.has_nothing_due()
   require job.is_alive(leader) and job.is_alive(child) and leads(job.crashed, leader, child)
   claim job.nodes[leader].latest.round == job.nodes[child].latest.round
+  claim job.nodes[leader].next == job.nodes[child].next
 
   neighbor_is_not_behind(job, leader, child)
   neighbor_is_not_behind(job, child, leader)
+  same_results_same_tries(job.returned[leader], job.chosen, job.policy)
+  same_results_same_tries(job.returned[child], job.chosen, job.policy)
 }
 
 // From the leaves up, a survivor that's still in a round would have all of its children's reports.

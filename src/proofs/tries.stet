@@ -1,0 +1,86 @@
+// Why a vote is never counted in the wrong try. A process's next try depends only on the results
+// that it has returned, and the living only listen to those whose results are the chosen ones.
+part of cluster
+
+// Each process has worked out its next try from its own results.
+spec fn all_know_their_try(
+  nodes: [Node],
+  returned: [List<Frozen<Decision>>],
+  policy: Policy,
+) -> Bool {
+  nodes.size == returned.size and every rank, decisions in returned {
+    comes_next(nodes[rank].next, decisions, decisions.size, policy)
+  }
+}
+
+// The message's sender has returned only chosen decisions, and has gone on to the try after them.
+spec fn is_in_step(message: Message, chosen: [Frozen<Decision>], policy: Policy) -> Bool {
+  comes_next(message.next, chosen, message.latest.round, policy)
+}
+
+spec fn heeded_are_in_step(
+  chosen: [Frozen<Decision>],
+  nodes: [Node],
+  in_flight: Map<MessageId, Message>,
+  crashed: BitSet,
+  policy: Policy,
+) -> Bool {
+  every _, message in in_flight {
+    if would_accept(nodes, message) and not crashed.has(message.recipient) {
+      is_in_step(message, chosen, policy)
+    }
+  }
+}
+
+// Lists that start alike call for the same tries, as far as the shorter goes.
+proof fn same_results_same_tries(
+  decisions: [Frozen<Decision>],
+  longer: [Frozen<Decision>],
+  policy: Policy,
+) {
+  require starts(decisions, longer)
+  claim every count in 0..=decisions.size {
+    every attempt: Try {
+      comes_next(attempt, decisions, count, policy) == comes_next(attempt, longer, count, policy)
+    }
+  }
+
+  prove every index in 0..decisions.size { is_kept(decisions, index) == is_kept(longer, index) }
+}
+
+proof fn only_one_comes_next(
+  a: Try,
+  b: Try,
+  decisions: [Frozen<Decision>],
+  count: Int,
+  policy: Policy,
+) {
+  about comes_next(a, decisions, count, policy), comes_next(b, decisions, count, policy)
+  claim if comes_next(a, decisions, count, policy) and comes_next(b, decisions, count, policy) {
+    a == b
+  }
+}
+
+// A process that has just returned from the try that it was in has worked out the right one to
+// follow it.
+proof fn returning_keeps_order(
+  before: Node,
+  after: Node,
+  earlier: [Frozen<Decision>],
+  now: [Frozen<Decision>],
+) {
+  require before.latest.round == earlier.size
+  require every rank: Int {
+    before.latest.casualties.has(rank) == was_listed_before(earlier, earlier.size, rank)
+  }
+
+  require are_in_order(earlier, before.policy)
+  require comes_next(before.next, earlier, earlier.size, before.policy)
+  require after.policy == before.policy and after.has_counted_since(before)
+  require after.latest.attempt == before.next and before.policy.allows(before.next)
+  require identical(now, earlier + [after.latest])
+  claim are_in_order(now, before.policy) and comes_next(after.next, now, now.size, before.policy)
+
+  same_results_same_tries(earlier, now, before.policy)
+  prove is_kept(now, earlier.size) == after.latest.is_kept_after(before.latest)
+}
