@@ -233,6 +233,84 @@ pub proof fn survivors_agree(job: Cluster, a: Rank, b: Rank, index: Size) {
   claim identical(job.returned[a][index], job.returned[b][index])
 }
 
+// Two survivors that have stopped made the same tries, and so stopped at the same point.
+pub proof fn survivors_stop_together(job: Cluster, a: Rank, b: Rank) {
+  require job.is_alive(a) and job.nodes[a].has_stopped()
+  require job.is_alive(b) and job.nodes[b].has_stopped()
+  claim job.returned[a].size == job.returned[b].size and job.nodes[a].next == job.nodes[b].next
+
+  same_results_same_tries(job.returned[a], job.chosen, job.policy)
+  same_results_same_tries(job.returned[b], job.chosen, job.policy)
+}
+
+// With retries, a process is never in a step until it has kept all those before, or after it has
+// kept that one. So one that's past the last step has kept them all.
+pub proof fn no_step_is_skipped_or_repeated(job: Cluster, rank: Rank) {
+  require rank < job.nodes.size and job.policy.retries is not none
+  claim has_kept_just_those_before(
+    job.nodes[rank].next.step,
+    job.returned[rank],
+    job.returned[rank].size,
+  )
+
+  steps_are_kept_in_order(
+    job.nodes[rank].next,
+    job.returned[rank],
+    job.returned[rank].size,
+    job.policy,
+  )
+}
+
+// Of the first `count` tries, some try of each earlier step was kept, and none of any other step.
+pub spec fn has_kept_just_those_before(
+  step: Int,
+  decisions: [Frozen<Decision>],
+  count: Int,
+) -> Bool {
+  (every earlier in 1..step {
+    any index in 0..count {
+      is_kept(decisions, index) and decisions[index].attempt.step == earlier
+    }
+  })
+    and every index in 0..count {
+      if is_kept(decisions, index) { decisions[index].attempt.step < step }
+    }
+}
+
+// Tries count from 1 within their step. A process gives up just when its step has had more tries
+// with a failed check than it has retries, and only stops otherwise after the last step.
+pub proof fn only_failed_checks_use_retries(job: Cluster, rank: Rank, retries: Size) {
+  require rank < job.nodes.size and job.policy.retries == retries
+
+  spec next = job.nodes[rank].next
+  spec failed = failed_tries_of(next.step, job.returned[rank])
+  claim next.number == tries_of(next.step, job.returned[rank]) + 1
+  claim job.policy.gives_up_before(next) == (failed > retries)
+  claim job.nodes[rank].has_stopped() == (failed > retries or next.step > job.policy.steps)
+
+  tries_are_counted(next, job.returned[rank], job.returned[rank].size, job.policy)
+}
+
+pub spec fn tries_of(step: Int, decisions: [Frozen<Decision>]) -> Int {
+  decisions.count(decision => decision.attempt.step == step)
+}
+
+pub spec fn failed_tries_of(step: Int, decisions: [Frozen<Decision>]) -> Int {
+  decisions.count(decision => decision.attempt.step == step and not decision.failed.is_empty())
+}
+
+// Without retries, a process tries each step once, and stops after the last.
+pub proof fn each_step_has_one_try(job: Cluster, rank: Rank) {
+  require rank < job.nodes.size and job.policy.retries is none
+  claim every index, decision in job.returned[rank] {
+    decision.attempt.step == index + 1 and decision.attempt.number == 1
+  }
+
+  claim job.nodes[rank].has_stopped() == (job.returned[rank].size == job.policy.steps)
+
+  rounds_are_steps(job.nodes[rank].next, job.returned[rank], job.returned[rank].size, job.policy)
+}
+
 // Messages can't go round forever: there's a limit on how many any order of events can send.
 pub proof fn messages_are_bounded(job: Cluster, rounds: Size) {
   require every decisions in job.returned { decisions.size <= rounds }

@@ -28,7 +28,7 @@ pub type Simulation {
   news: List<Happening> = [],             // What has happened that `watch` hasn't been told.
 }
   claim @job.nodes.size == @plan.size and identical(@job.failures, @plan.failures)
-  claim @job.policy == @plan.policy()
+  claim @job.policy.steps == @plan.steps and @job.policy.retries == @plan.retries
 
   // The network loses nothing that a survivor is waiting for.
   claim @job.is_on_track()
@@ -41,6 +41,13 @@ pub fn run(plan: Plan, watch: fn(Tick, Happening)) -> Simulation {
   // Every survivor finishes the last step, or gives up.
   claim every rank in 0..plan.size {
     result.job.crashed.has(rank) or result.job.nodes[rank].has_stopped()
+  }
+
+  // Without retries, it returns from every step.
+  claim every rank in 0..plan.size {
+    if plan.retries is none and not result.job.crashed.has(rank) {
+      result.job.returned[rank].size == plan.steps
+    }
   }
 
   // Only a dead sender's message is ever lost.
@@ -66,6 +73,14 @@ pub fn run(plan: Plan, watch: fn(Tick, Happening)) -> Simulation {
     if simulation.job.is_alive(rank) { simulation.job.nodes[rank].has_stopped() }
   } by {
     cluster.survivors_return(simulation.job, rank)
+  }
+
+  prove every rank in 0..plan.size {
+    if plan.retries is none and simulation.job.is_alive(rank) {
+      simulation.job.returned[rank].size == plan.steps
+    }
+  } by {
+    cluster.each_step_has_one_try(simulation.job, rank)
   }
 
   simulation

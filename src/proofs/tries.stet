@@ -84,3 +84,43 @@ proof fn returning_keeps_order(
   same_results_same_tries(earlier, now, before.policy)
   prove is_kept(now, earlier.size) == after.latest.is_kept_after(before.latest)
 }
+
+proof fn steps_are_kept_in_order(
+  next: Try,
+  decisions: [Frozen<Decision>],
+  count: Int,
+  policy: Policy,
+) {
+  require 0 <= count <= decisions.size and policy.retries is not none
+  require are_in_order(decisions, policy) and comes_next(next, decisions, count, policy)
+  claim has_kept_just_those_before(next.step, decisions, count)
+
+  if count > 0 {
+    steps_are_kept_in_order(decisions[count - 1].attempt, decisions, count - 1, policy)
+  }
+}
+
+proof fn tries_are_counted(next: Try, decisions: [Frozen<Decision>], count: Int, policy: Policy) {
+  require 0 <= count <= decisions.size and policy.retries is not none
+  require are_in_order(decisions, policy) and comes_next(next, decisions, count, policy)
+  claim every index in 0..count { decisions[index].attempt.step <= next.step }
+  claim next.number == tries_of(next.step, decisions[..count]) + 1
+  claim next.retries_used == failed_tries_of(next.step, decisions[..count])
+
+  if count > 0 {
+    tries_are_counted(decisions[count - 1].attempt, decisions, count - 1, policy)
+  }
+}
+
+proof fn rounds_are_steps(next: Try, decisions: [Frozen<Decision>], count: Int, policy: Policy) {
+  require 0 <= count <= decisions.size and policy.retries is none
+  require are_in_order(decisions, policy) and comes_next(next, decisions, count, policy)
+  claim next.step == count + 1 and next.number == 1
+  claim every index in 0..count {
+    decisions[index].attempt.step == index + 1 and decisions[index].attempt.number == 1
+  }
+
+  if count > 0 {
+    rounds_are_steps(decisions[count - 1].attempt, decisions, count - 1, policy)
+  }
+}
