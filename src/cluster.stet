@@ -21,6 +21,9 @@ pub type Cluster {
   // For each rank, how many times it has voted, which is the last round that it voted in.
   pub readonly votes_cast: List<Size>,
 
+  // For each rank, the try that it took each of those votes to be in.
+  ballots: ProofOnly<List<List<Try>>>,
+
   // For each rank, the decisions that it has returned to the climate model, from round 1 on.
   pub readonly returned: List<List<Frozen<Decision>>>,
 
@@ -28,11 +31,13 @@ pub type Cluster {
   chosen: ProofOnly<List<Frozen<Decision>>> = proof_only([]),
 }
   claim @returned.size == @nodes.size and @votes_cast.size == @nodes.size
+  claim @ballots.size == @nodes.size
+    and every rank, count in @votes_cast { @ballots[rank].size == count }
   claim every rank, process in @nodes {
     process.rank == rank and process.size == @nodes.size and process.policy == @policy
   }
   claim every decisions in @returned {
-    every decision in decisions { is_right(decision, @failures, @votes_cast, @crashed) }
+    every decision in decisions { is_right(decision, @failures, @ballots, @crashed) }
   }
   claim every decisions in @returned { keeps_casualties(decisions) }
 
@@ -59,7 +64,9 @@ pub type Cluster {
 
   // Nothing meets these claims by forgetting a failure, making up a vote, killing a process or
   // taking a result back.
-  claim every method except [vote] { identical(@votes_cast, old @votes_cast) }
+  claim every method except [vote] {
+    identical(@votes_cast, old @votes_cast) and identical(@ballots, old @ballots)
+  }
   claim every method {
     identical(@failures, old @failures) and @policy == old @policy
   }
@@ -74,9 +81,9 @@ pub type Cluster {
   // The rest are what the proof needs to hold along the way.
   claim @sent_count <= sends_used(@nodes)
   claim every id, _ in @in_flight { id < @sent_count }
-  claim every process in @nodes { node_is_truthful(process, @failures, @votes_cast, @crashed) }
+  claim every process in @nodes { node_is_truthful(process, @failures, @ballots, @crashed) }
   claim every _, message in @in_flight {
-    message_is_truthful(message, @failures, @votes_cast, @crashed)
+    message_is_truthful(message, @failures, @ballots, @crashed)
   }
   claim every process in @nodes { node_keeps_pace(process, @nodes, @crashed) }
   claim every _, message in @in_flight { message_keeps_pace(message, @nodes, @crashed) }
@@ -92,21 +99,23 @@ pub type Cluster {
     }
   }
 
-// Only the dead are listed, and everyone else voted in the round. Only checks that failed in a vote
+// Only the dead are listed, and everyone else voted in the try. Only checks that failed in a vote
 // are flagged, and every one is flagged unless its process is listed. So a survivor's always is.
 spec fn is_right(
   decision: Decision,
   failures: [Failure],
-  votes_cast: [Size],
+  ballots: [List<Try>],
   crashed: BitSet,
 ) -> Bool {
   is_within(decision.casualties, crashed)
-    and (every rank, count in votes_cast {
-      count >= decision.round or decision.casualties.has(rank)
+    and (every rank, cast in ballots {
+      decision.round == 0
+        or has_ballot(cast, decision.round, decision.attempt)
+        or decision.casualties.has(rank)
     })
-    and invents_nothing(decision.failed, failures, votes_cast, decision.round, decision.attempt)
+    and invents_nothing(decision.failed, failures, ballots, decision.round, decision.attempt)
     and every failure in failures {
-      if failure.is_in(decision.attempt) and decision.round > 0 and failure.rank < votes_cast.size {
+      if failure.is_in(decision.attempt) and decision.round > 0 and failure.rank < ballots.size {
         decision.failed.has(failure.check) or decision.casualties.has(failure.rank)
       }
     }
@@ -159,11 +168,22 @@ spec fn is_within(ranks: BitSet, others: BitSet) -> Bool {
   }
 }
 
-// Each of the checks was failed in the round by a process that lived to vote in it.
+spec fn has_ballot(cast: [Try], round: Int, attempt: Try) -> Bool {
+  1 <= round <= cast.size and cast[round - 1] == attempt
+}
+
+// The process voted in the decision's round, and took it for the same step and try.
+pub spec fn Cluster.has_voted_in(self, rank: Int, decision: Decision) -> Bool {
+  0 <= rank < @nodes.size
+    and @votes_cast[rank] >= decision.round
+    and has_ballot(@ballots[rank], decision.round, decision.attempt)
+}
+
+// Each of the checks was failed in the try by a process that lived to vote in it.
 spec fn invents_nothing(
   failed: Checks,
   failures: [Failure],
-  votes_cast: [Size],
+  ballots: [List<Try>],
   round: Int,
   attempt: Try,
 ) -> Bool {
@@ -171,8 +191,8 @@ spec fn invents_nothing(
     any failure in failures {
       failure.is_in(attempt)
         and failure.check == check
-        and failure.rank < votes_cast.size
-        and votes_cast[failure.rank] >= round
+        and failure.rank < ballots.size
+        and has_ballot(ballots[failure.rank], round, attempt)
     }
   }
 }
@@ -334,10 +354,11 @@ pub proof fn survivors_are_heard(job: Cluster, failure: Failure, rank: Rank, ind
   claim job.returned[rank][index].failed.has(failure.check)
 }
 
-// Each process either voted in a round or is on that round's list.
+// Each process either voted in a try or is on that try's list.
 pub proof fn voted_or_listed(job: Cluster, rank: Rank, index: Size, other: Rank) {
   require rank < job.returned.size and index < job.returned[rank].size and other < job.nodes.size
-  claim job.votes_cast[other] > index or job.returned[rank][index].casualties.has(other)
+  claim job.has_voted_in(other, job.returned[rank][index])
+    or job.returned[rank][index].casualties.has(other)
 }
 
 // A check is only flagged if a process that failed it in that try got to vote.
@@ -347,8 +368,7 @@ pub proof fn flags_were_voted(job: Cluster, rank: Rank, index: Size, check: Text
   claim any failure in job.failures {
     failure.check == check
       and failure.is_in(job.returned[rank][index].attempt)
-      and failure.rank < job.nodes.size
-      and job.votes_cast[failure.rank] > index
+      and job.has_voted_in(failure.rank, job.returned[rank][index])
   }
 }
 
@@ -371,6 +391,7 @@ pub fn Cluster.new(size: Size, policy: Policy, take failures: List<Failure>) -> 
     policy,
     failures,
     votes_cast: List.filled(size, Size(0)),
+    ballots: proof_only(range_list(0, size).map(_ => List<Try>())),
     returned: List.filled_by(size, _ => List<Frozen<Decision>>()),
   }
 }
@@ -394,24 +415,44 @@ pub fn Cluster.has_given_up(self) -> Bool {
 pub fn Cluster.vote(edit self, rank: Rank) -> List<MessageId> {
   require @is_alive(rank) and not @nodes[rank].has_voted and not @nodes[rank].has_stopped()
   claim @votes_cast == (old @votes_cast).with_item_at(rank, old @votes_cast[rank] + 1)
+  claim @ballots == (old @ballots).with_item_at(rank, old @ballots[rank] + [old @nodes[rank].next])
   claim @has_only_moved(old self, rank, result)
 
   failed = failed_checks(@failures, rank, @nodes[rank].next)
+  spec earlier = @nodes
+  spec earlier_ballots = @ballots
   @nodes[rank].vote(failed)
   @votes_cast[rank] += 1
+  @ballots = proof_only(@ballots.with_item_at(rank, @ballots[rank] + [@nodes[rank].next]))
+  prove keeps_ballots(earlier_ballots, @ballots)
+  proof voting_keeps_truth(earlier_ballots, @ballots, @failures, @crashed)
+  proof voter_stays_truthful(
+    earlier[rank],
+    @nodes[rank],
+    failed,
+    earlier_ballots,
+    @ballots,
+    @failures,
+    @crashed,
+  )
+  prove every process in @nodes { node_is_truthful(process, @failures, @ballots, @crashed) }
   @act(rank)
 }
 
-fn failed_checks(failures: [Failure], rank: Rank, attempt: Try) -> Checks {
-  claim every check in result {
+// These are just the checks that the process fails in the try.
+spec fn are_failed_by(checks: Checks, failures: [Failure], rank: Int, attempt: Try) -> Bool {
+  (every check in checks {
     any failure in failures {
       failure.rank == rank and failure.is_in(attempt) and failure.check == check
     }
-  }
+  })
+    and every failure in failures {
+      if failure.rank == rank and failure.is_in(attempt) { checks.has(failure.check) }
+    }
+}
 
-  claim every failure in failures {
-    if failure.rank == rank and failure.is_in(attempt) { result.has(failure.check) }
-  }
+fn failed_checks(failures: [Failure], rank: Rank, attempt: Try) -> Checks {
+  claim are_failed_by(result, failures, rank, attempt)
 
   var failed = Set<Text>()
   for failure in failures {
@@ -451,8 +492,8 @@ pub fn Cluster.deliver(edit self, id: MessageId) -> List<MessageId> {
 
   // A survivor voted in any round that's been decided, so it never skips one.
   prove message.latest.round <= @votes_cast[rank]
-  prove node_is_truthful(@nodes[rank], @failures, @votes_cast, @crashed)
-  prove message_is_truthful(message, @failures, @votes_cast, @crashed)
+  prove node_is_truthful(@nodes[rank], @failures, @ballots, @crashed)
+  prove message_is_truthful(message, @failures, @ballots, @crashed)
   spec earlier_returned = @returned[rank]
   proof same_results_same_tries(earlier_returned, @chosen, @policy)
   @nodes[rank].receive(message)
@@ -473,8 +514,10 @@ pub fn Cluster.deliver(edit self, id: MessageId) -> List<MessageId> {
     message.next == @nodes[rank].next
   }
 
-  prove node_is_truthful(@nodes[rank], @failures, @votes_cast, @crashed)
+  prove node_is_truthful(@nodes[rank], @failures, @ballots, @crashed)
   proof receiving_keeps_holds(earlier_nodes, @nodes, earlier_flight, @in_flight, @crashed, id)
+  prove message_keeps_pace(message, earlier_nodes, @crashed)
+  prove message.sender < @nodes.size and message.latest.round <= @nodes[message.sender].latest.round
   proof receiving_keeps_words(
     earlier_nodes, @nodes, earlier_flight, @in_flight, @crashed, id, message,
   )

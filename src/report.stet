@@ -61,7 +61,7 @@ pub proof fn keeping_is_safe(job: Cluster, rank: Rank, index: Size, other: Rank)
   require rank < job.returned.size and index < job.returned[rank].size and other < job.nodes.size
   require verdict(job.returned[rank], index) == "keep"
   require not was_listed_before(job.returned[rank], index, other)
-  claim job.votes_cast[other] > index
+  claim job.has_voted_in(other, job.returned[rank][index])
   claim every failure in job.failures {
     failure.rank != other or not failure.is_in(job.returned[rank][index].attempt)
   }
