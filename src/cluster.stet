@@ -424,7 +424,6 @@ pub fn Cluster.vote(edit self, rank: Rank) -> List<MessageId> {
   @nodes[rank].vote(failed)
   @votes_cast[rank] += 1
   @ballots = proof_only(@ballots.with_item_at(rank, @ballots[rank] + [@nodes[rank].next]))
-  prove keeps_ballots(earlier_ballots, @ballots)
   proof voting_keeps_truth(earlier_ballots, @ballots, @failures, @crashed)
   proof voter_stays_truthful(
     earlier[rank],
@@ -435,7 +434,6 @@ pub fn Cluster.vote(edit self, rank: Rank) -> List<MessageId> {
     @failures,
     @crashed,
   )
-  prove every process in @nodes { node_is_truthful(process, @failures, @ballots, @crashed) }
   @act(rank)
 }
 

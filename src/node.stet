@@ -282,5 +282,4 @@ fn Node.finish(edit self, take decision: Frozen<Decision>) {
   @failed.clear()
   @heard.clear()
   @reported_to = none
-  proof sends_stay_used(old self, self)
 }

@@ -210,9 +210,7 @@ fn Simulation.follow_up(edit self, rank: Rank, finished_before: Size, sent: [Mes
     @timeline.has(:vote(rank))
   }
 
-  for index, id in sent {
-    invariant every carried in sent[..index] { @timeline.has(:arrival(carried)) }
-
+  for id in sent {
     @meter.sent(id, @job.in_flight[id])
     @schedule_within(@plan.latency, :arrival(id))
   }

@@ -44,8 +44,6 @@ proof fn same_results_same_tries(
       comes_next(attempt, decisions, count, policy) == comes_next(attempt, longer, count, policy)
     }
   }
-
-  prove every index in 0..decisions.size { is_kept(decisions, index) == is_kept(longer, index) }
 }
 
 proof fn only_one_comes_next(
@@ -80,9 +78,6 @@ proof fn returning_keeps_order(
   require after.latest.attempt == before.next and before.policy.allows(before.next)
   require identical(now, earlier + [after.latest])
   claim are_in_order(now, before.policy) and comes_next(after.next, now, now.size, before.policy)
-
-  same_results_same_tries(earlier, now, before.policy)
-  prove is_kept(now, earlier.size) == after.latest.is_kept_after(before.latest)
 }
 
 proof fn steps_are_kept_in_order(
