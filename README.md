@@ -22,75 +22,112 @@ Here rank 17 fails a check in step 1. During step 2 the root dies, and so does i
       message depth: 22, done at tick 412
     4093 of 4096 survived and agreed, with 16,379 messages
 
-Message depth is the longest chain of messages that led a process to return from the step.
+Message depth is the longest chain of messages that led a process to return from the vote.
 
     tmp/main -n 10000 --steps 10 --random-crashes 1000    # takes about 4 s and 40 MB
     tmp/main -n 7 --steps 1 --crash 0:60 --trace          # shows each vote, notice and message
     tmp/main --help                                       # lists the delays and the seed too
 
-It exits with 0 if there are survivors, 1 if everyone crashed, 2 for a bad command line, and 101 if
-its output can't be written (141 for a closed pipe). If memory runs out it exits with 102, unless
-the system kills it first.
+It exits with 0 if the survivors got through every step, 1 if everyone crashed, 2 for a bad command
+line, 3 if the survivors gave up, and 101 if its output can't be written (141 for a closed pipe). If
+memory runs out it exits with 102, unless the system kills it first.
 
 Each process keeps a bit for every rank once some have died, so 100,000 processes can need 3 GB.
 Every crash is told to every process, so time and memory also grow with processes times crashes.
 A run is slower still if root after root dies while the orphans report to each in turn, since a
 root goes over all its children for every message. With 4,096 processes that can take a minute.
+Each try's result is held until the run ends: 5,000 tries of 4,096 processes take 20 s and 600 MB.
+
+## Redoing a discarded step
+By default the survivors discard a step and carry on. With `--retries N` they do it again, and each
+try is a whole vote. A try that's only discarded for new casualties is always redone. One with a
+failed check uses one of its step's N retries, and if none is left the survivors give up.
+
+`--fail 17:1:mass` fails in try 1 only. With `--retries`, a fourth part names the tries instead, as
+in `17:1:mass:2`, `17:1:mass:1-3` or `17:1:mass:all`.
+
+    $ tmp/main -n 4096 --steps 2 --retries 0 --fail 9:2:cfl:all --crash 0:60
+    step 1 try 1: discard (1 new casualty)
+      failed checks: none
+      casualties:    0
+      message depth: 22, done at tick 215
+    step 1 try 2: keep
+      failed checks: none
+      casualties:    0
+      message depth: 22, done at tick 413
+    step 2 try 1: discard (1 failed check)
+      failed checks: cfl
+      casualties:    0
+      message depth: 22, done at tick 610
+    4095 of 4096 survived and agreed, with 24,564 messages
+    steps kept: 1 of 2, tries: 3, ticks lost: 412 of 610
+    gave up on step 2: cfl
+
+A try lasts from the end of the one before to its own "done at" tick, and ticks lost adds up the
+discarded ones. A random crash belongs to a step, so it doesn't happen if nobody begins that step.
 
 ## What's proved
-These hold for any number of processes and steps, any crashes, and any order, delay or loss of
-messages, given that a crash notice is never wrong. The claims are in src/cluster.stet, and the
-verdict's are in src/report.stet.
+These hold for any number of processes, steps and retries, any crashes, and any order, delay or loss
+of messages, given that a crash notice is never wrong. The claims are in src/cluster.stet, and the
+verdict's are in src/report.stet. Without `--retries`, each step has exactly one try.
 
-- Any two survivors that have returned from a step returned exactly the same flags and casualties,
+- Any two survivors that have returned from a try returned exactly the same flags and casualties,
   and a result never changes once it's returned. A process that has since died may have had another.
-- A failed check appears in its step's result unless its process is listed as a casualty. Only
+- A failed check appears in its try's result unless its process is listed as a casualty. Only
   processes that crashed are listed, so a survivor's failed check always appears.
-- No check is flagged unless a process that failed it in that step lived to cast its vote.
-- Each process either voted in a step or is on that step's list, and a casualty stays on the list.
+- No check is flagged unless a process that failed it in that step and try lived to vote there. A
+  dying process's vote in some other try is never counted.
+- Each process either voted in a try or is on that try's list, and a casualty stays on the list.
 - A process that has returned a decision still holds it for as long as any survivor lacks it.
-- A step's verdict is "keep" exactly when it has no flag and no new casualty. Then every process
+- A try's verdict is "keep" exactly when it has no flag and no new casualty. Then every process
   that wasn't already a casualty voted in it, and failed no check.
-- Messages can't go round forever: n processes send at most 2n²(s + 1) while they return from s
-  steps. That's far above the real count, and says nothing about speed.
+- All survivors make the same tries in the same order, and any two that have stopped did so at the
+  same point. Each process's next try follows from the results that it has itself returned.
+- With `--retries N`, no process is in a step before it has kept the earlier ones, or after it has
+  kept that one. It gives up exactly when N + 1 tries of a step have had a failed check, and
+  otherwise only stops once it has kept every step.
+- Messages can't go round forever: n processes send at most 2n²(t + 1) while they return from t
+  tries. That's far above the real count, and says nothing about speed.
 
 These two also need every message between living processes to arrive.
 
 - The vote never gets stuck. Once the survivors have cast their votes, heard of every crash and got
-  each other's messages, they have all returned from every step.
+  each other's messages, they have all finished the last step, or all given up.
 - The simulator loses no living process's message, and doesn't stop while a vote, a notice or a
-  message is due. So when a run ends, every survivor has returned from every step. Those claims are
-  in src/simulator.stet.
+  message is due. So when a run ends, the survivors have all finished or all given up, and without
+  `--retries` they have returned from every step. Those claims are in src/simulator.stet.
 
-The proofs stop at what the processes return and at each step's verdict. They don't show that the
-simulator's own loop ends, that nothing panics, or that memory suffices.
+The proofs stop at what the processes return, their next move and each try's verdict. They don't
+show that the simulator's own loop ends, that nothing panics, or that memory suffices.
 
 ## What's checked on every run
-A process only votes once in a step, and only while it's alive. A crash notice only names a process
-that has crashed. Each survivor returns from exactly as many steps as were asked for. The command
-panics if any of these is false.
+A process only votes once in a try, only while it's alive, and never after it has finished or given
+up. A crash notice only names a process that has crashed. The command panics if any of these is
+false.
 
 ## What's only tested
 - **That a run ends without a panic,** on generated plans of up to 100 processes, and in the built
   command on up to 10,000.
 - **The network.** Votes, messages and notices each take from one tick to their own option's limit.
   Half of a dead sender's reports and decisions are lost. The crashes are those that were asked for,
-  and random ones fall evenly on the ranks and the steps. Events come at their exact ticks, however
-  long the run.
+  and random ones fall evenly on the ranks and the steps, and wait for their step to begin. Events
+  come at their exact ticks, however long the run.
 - **Message depth,** against a slow search for the longest chain in runs with crashes.
-- **The printing.** Each line of the summary, with the counts in its verdict, is compared with what
-  happened in generated runs. The trace's events are replayed, and its wording has examples.
-  No list of failed checks reads like a different one.
-- **Reading the options,** by examples.
+- **The printing.** Each line of the summary, with the counts in its verdict and its totals, is
+  compared with what happened in generated runs. The trace's events are replayed, with the try that
+  each names, and its wording has examples. No list of failed checks reads like a different one.
+- **Reading the options, which tries a `--fail` covers, and the exit code,** by examples.
+- **That unused retries cost nothing,** by running the built command with 4,294,967,295 of them.
 
-The tests also try NOTES.md's rules 1 to 6 in every order of events for 3 processes over three
-steps, 4 over two steps, and 5 over one step with up to two crashes, and in random orders for more.
+The tests also try NOTES.md's rules 1 to 6 and 8 in every order of events for 3 processes over three
+steps, 4 over two steps, and 5 over one step with up to two crashes. With retries they do so over
+two steps, for 3 processes, and for 4 with up to two crashes. They try random orders for more.
 
 ## The code
 | In src/ | What's there |
 |-|-|
-| tree.stet, node.stet | The rules that one process follows |
+| tree.stet, node.stet, retry.stet | The rules that one process follows |
 | cluster.stet | All the processes and their messages, with no notion of time |
-| proofs/ | Why the claims hold. Start with agreement.stet, and then progress.stet |
+| proofs/ | Why the claims hold. Start with agreement.stet, and then tries.stet and progress.stet |
 | simulator.stet, timeline.stet, depth.stet | The simulated network |
 | main.stet, plan.stet, report.stet, story.stet | The command, its options, its summary and its trace |
