@@ -128,6 +128,6 @@ two steps, for 3 processes, and for 4 with up to two crashes. They try random or
 |-|-|
 | tree.stet, node.stet, retry.stet | The rules that one process follows |
 | cluster.stet | All the processes and their messages, with no notion of time |
-| proofs/ | Why the claims hold. Start with agreement.stet, and then tries.stet and progress.stet |
+| proofs/ | Why the claims hold. Start with agreement.stet, then tries.stet and progress.stet |
 | simulator.stet, timeline.stet, depth.stet | The simulated network |
 | main.stet, plan.stet, report.stet, story.stet | The command, its options, its summary and its trace |
