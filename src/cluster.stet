@@ -1,5 +1,5 @@
 // All the processes of a job, and the messages between them. Each public method is one thing that
-// can happen. The caller chooses their order, so there's no time here.
+// can happen. The caller chooses their order, so there are no ticks here.
 part proofs/flags, proofs/pace, proofs/agreement, proofs/tries, proofs/progress
 
 import bitset { BitSet }
@@ -17,6 +17,7 @@ pub type Cluster {
   pub readonly crashed: BitSet = BitSet.new(),
   pub readonly in_flight: Map<MessageId, Message> = Map(),
   pub readonly sent_count: Size = 0,
+  pub readonly is_time_up: Bool = false,
 
   // For each rank, how many times it has voted, which is the last round that it voted in.
   pub readonly votes_cast: List<Size>,
@@ -467,6 +468,9 @@ pub fn Cluster.crash(edit self, rank: Rank) {
   @crashed.add(rank)
 }
 
+// The clock reaches the time limit. That moves nobody, until a root next decides.
+pub fn Cluster.reach_time_limit(edit self) { @is_time_up = true }
+
 // A process gets a crash notice, which may be late but is never wrong.
 pub fn Cluster.notify(edit self, rank: Rank, casualty: Rank) -> List<MessageId> {
   require @is_alive(rank) and @crashed.has(casualty)
@@ -545,7 +549,7 @@ fn Cluster.act(edit self, rank: Rank) -> List<MessageId> {
   proof none_outruns_a_ready_root(@nodes, @in_flight, @crashed, rank)
   spec earlier_returned = @returned[rank]
   proof same_results_same_tries(earlier_returned, @chosen, @policy)
-  outgoing = @nodes[rank].act()
+  outgoing = @nodes[rank].act(@is_time_up)
   record_return(edit @returned[rank], @nodes[rank].latest)
   proof same_results_same_tries(earlier_returned, @returned[rank], @policy)
   prove if @nodes[rank].latest.round > finished {

@@ -3,9 +3,16 @@ import random
 import ./oracle { expect_finished, expect_safe }
 import ./plan { Failure }
 
-type Event = vote(Rank) | notify(Rank, Rank) | deliver(MessageId) | crash(Rank)
+type Event = vote(Rank) | notify(Rank, Rank) | deliver(MessageId) | crash(Rank) | reach_time_limit
 
-data World { job: Cluster, policy: Policy, max_crashes: Size, failures: List<Failure> }
+data World {
+  job: Cluster,
+  policy: Policy,
+  max_crashes: Size,
+  failures: List<Failure>,
+  has_time_limit: Bool = false,
+  under_way: Size? = none,  // Once time is up, the last round that anyone could have begun by then.
+}
 
 // A job in which each process fails a check of its own in each step, so that any lost vote shows.
 fn World.new(size: Size, steps: Size, max_crashes: Size) -> World {
@@ -33,6 +40,9 @@ fn World.redoing(size: Size, retries: Size, max_crashes: Size) -> World {
   policy = Policy { steps: 2, retries }
   World { job: Cluster(size, policy, failures), policy, max_crashes, failures }
 }
+
+// Time may be up at any moment, or never.
+fn World.timed(take self) -> World { World { ..self, has_time_limit: true } }
 
 // The events that have to happen sooner or later.
 fn World.due(self) -> List<Event> {
@@ -64,6 +74,10 @@ fn World.crashes(self) -> List<Event> {
   @job.survivors().map(rank => Event.crash(rank))
 }
 
+fn World.time_limits(self) -> List<Event> {
+  if @has_time_limit and @under_way is none { [:reach_time_limit] } else { [] }
+}
+
 fn World.can_matter(self, message: Message) -> Bool { @job.is_alive(message.recipient) }
 
 fn World.apply(edit self, event: Event) {
@@ -72,18 +86,25 @@ fn World.apply(edit self, event: Event) {
     :notify(rank, casualty) => _ = @job.notify(rank, casualty)
     :deliver(id) => _ = @job.deliver(id)
     :crash(rank) => @job.crash(rank)
+    :reach_time_limit => {
+      @under_way = @job.returned.map(decisions => Size(decisions.size + 1)).max()
+      @job.reach_time_limit()
+    }
   }
+
+  if @under_way is some(last) { expect @job.votes_cast.all(round => round <= last) }
 }
 
 fn checks_key(checks: Checks) -> Text { checks.keys().sorted().join(",") }
 
 fn decision_key(decision: Decision) -> Text {
-  "{decision.round} {decision.attempt} {checks_key(decision.failed)} {decision.casualties}"
+  outcome = "{checks_key(decision.failed)} {decision.casualties} {decision.was_time_up}"
+  "{decision.round} {decision.attempt} {outcome}"
 }
 
 // Two worlds with the same key have the same futures.
 fn World.key(self) -> Text {
-  var parts = List<Text>()
+  var parts: List<Text> = ["under way: {@under_way else 0}"]
   for rank in @job.survivors() {
     process = @job.nodes[rank]
     returned = @job.returned[rank].map(decision => decision_key(decision))
@@ -109,7 +130,7 @@ fn explore(take start: World) {
     expect_safe(world.job, world.policy, world.failures)
     due = world.due()
     if due.is_empty() { expect_finished(world.job, world.policy) }
-    for event in due + world.stragglers() + world.crashes() {
+    for event in due + world.stragglers() + world.crashes() + world.time_limits() {
       var next = copy world
       next.apply(event)
       if seen.put(next.key()) { pending.push(next) }
@@ -138,6 +159,17 @@ test "three processes that redo steps keep every rule, in every order, whoever d
 test "four processes that redo steps keep every rule, in every order, if up to two die" {
   set_time_limit(120s)
   explore(World.redoing(size: 4, retries: 0, max_crashes: 2))
+}
+
+test "three processes keep every rule, in every order, whoever dies and whenever time is up" {
+  set_time_limit(120s)
+  explore(World(size: 3, steps: 3, max_crashes: 3).timed())
+  explore(World.redoing(size: 3, retries: 1, max_crashes: 3).timed())
+}
+
+test "four processes keep every rule, in every order, if one dies and whenever time is up" {
+  set_time_limit(120s)
+  explore(World(size: 4, steps: 3, max_crashes: 1).timed())
 }
 
 type JobSize = Int where 1 <= it <= 20

@@ -62,7 +62,7 @@ const one_step = Policy { steps: 1 }
 fn finished_node() -> Node {
   var node = Node(0, 1, one_step)
   node.vote(Set())
-  _ = node.act()
+  _ = node.act(is_time_up: false)
   node
 }
 

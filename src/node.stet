@@ -1,6 +1,6 @@
-// The rules that one process follows. A Node knows nothing of time or of the network. Its host
-// hands it an input (`vote`, `notice` or `receive`), calls `act`, and sends the messages that it
-// gets.
+// The rules that one process follows. A Node knows nothing of ticks or of the network. Its host
+// hands it an input (`vote`, `notice` or `receive`), calls `act` with whether time is up, and sends
+// the messages that it gets.
 part proofs/traffic
 
 import bitset { BitSet }
@@ -17,6 +17,10 @@ pub data Decision {
   attempt: Try,  // The try that the round was.
   failed: Checks,
   casualties: BitSet,  // Includes those of earlier rounds.
+
+  // Whether time was up when the root decided. Processes return at different ticks, so if each read
+  // the clock for itself, some would begin another try and wait forever for those that had stopped.
+  was_time_up: Bool = false,
 }
 
 // No check failed, and it lists nobody that the `previous` round didn't.
@@ -164,8 +168,9 @@ pub fn Node.new(rank: Rank, size: Size, policy: Policy) -> Node {
   Node { rank, size, policy, latest: Frozen.of(start) }
 }
 
-// It has finished the last step, or given up. It votes no more, but still takes its other inputs.
-pub fn Node.has_stopped(self) -> Bool { not @policy.allows(@next) }
+// It has finished the last step, given up or run out of time. It votes no more, but still takes its
+// other inputs.
+pub fn Node.has_stopped(self) -> Bool { not @policy.allows(@next) or @latest.was_time_up }
 
 // Contributes this process's own flags to the round after `latest`.
 pub fn Node.vote(edit self, failed: Checks) {
@@ -209,7 +214,7 @@ pub fn Node.receive(edit self, message: Message) {
 // Decides or reports if the votes are in, and passes `latest` to each neighbor that may lack it.
 // That one rule announces a decision, answers a late orphan, and shows a replacement root what was
 // decided before it.
-pub fn Node.act(edit self) -> List<Message> {
+pub fn Node.act(edit self, is_time_up: Bool) -> List<Message> {
   claim @rank == old @rank and @size == old @size and identical(@dead, old @dead)
   claim @policy == old @policy
   claim @has_only_sent_since(old self) or @has_decided_since(old self)
@@ -235,8 +240,13 @@ pub fn Node.act(edit self) -> List<Message> {
 
     @inform(above, edit outgoing)
   } else if has_all_votes {
-    round = @latest.round + 1
-    @finish(Frozen.of(Decision { round, attempt: @next, failed: @failed, casualties: @dead }))
+    @finish(Frozen.of(Decision {
+      round: @latest.round + 1,
+      attempt: @next,
+      failed: @failed,
+      casualties: @dead,
+      was_time_up: is_time_up,
+    }))
   }
 
   spec settled = self

@@ -6,31 +6,33 @@ fn voter(rank: Rank, size: Size, failed: [Text] = []) -> Node {
   node
 }
 
-fn Node.recipients(edit self) -> List<Rank> { @act().map(message => message.recipient) }
+fn Node.recipients(edit self) -> List<Rank> {
+  @act(is_time_up: false).map(message => message.recipient)
+}
 
 // Hands `recipient` what this node now sends it. Its other messages are lost.
 fn Node.tell(edit self, edit recipient: Node) {
-  for message in @act() {
+  for message in @act(is_time_up: false) {
     if message.recipient == recipient.rank { recipient.receive(message) }
   }
 }
 
 test "a lone process decides as soon as it votes" {
   var node = voter(0, 1, ["mass"])
-  expect node.act().is_empty()
+  expect node.act(is_time_up: false).is_empty()
   expect node.latest.round == 1 and node.latest.failed.keys() == ["mass"]
 }
 
 test "a process reports once, when it and its children have voted" {
   var middle = Node(1, 4, policy), leaf = voter(3, 4, ["cfl"])
   leaf.tell(edit middle)
-  expect middle.act().is_empty()
+  expect middle.act(is_time_up: false).is_empty()
 
   middle.vote(Set.of(["mass"]))
-  reports = middle.act()
+  reports = middle.act(is_time_up: false)
   expect reports.map(report => report.recipient) == [0]
   expect reports[0].votes == Set.of<Text>(["cfl", "mass"])
-  expect middle.act().is_empty()
+  expect middle.act(is_time_up: false).is_empty()
 }
 
 test "an orphan reports again, to its nearest living ancestor" {
@@ -44,7 +46,7 @@ test "a parent waits for a dead child's children, and lists the child" {
   var root = voter(0, 4), leaf = voter(3, 4, ["cfl"])
   root.notice(1)
   root.notice(2)
-  expect root.act().is_empty() and root.latest.round == 0
+  expect root.act(is_time_up: false).is_empty() and root.latest.round == 0
 
   leaf.notice(1)
   leaf.tell(edit root)
@@ -64,7 +66,7 @@ test "a replacement root adopts a decision that reached one survivor" {
   var (root, left, right) = ready_trio()
   root.tell(edit right)
   left.notice(0)
-  expect left.act().is_empty() and left.latest.round == 0
+  expect left.act(is_time_up: false).is_empty() and left.latest.round == 0
 
   right.notice(0)
   right.tell(edit left)
@@ -96,7 +98,7 @@ test "a process that has moved on still answers an orphan who asks" {
 
 test "a process that has given up still answers an orphan, who then gives up too" {
   var (root, left, right) = ready_trio()
-  for message in root.act() {
+  for message in root.act(is_time_up: false) {
     if message.recipient == 1 { left.receive(message) } else { right.receive(message) }
   }
 
@@ -112,4 +114,25 @@ test "a process that has given up still answers an orphan, who then gives up too
   right.tell(edit left)
   left.tell(edit right)
   expect right.has_stopped() and right.latest.failed.keys() == ["mass"]
+}
+
+test "a process that hears after the limit of a decision from before it joins the next try" {
+  var (root, left, _) = ready_trio()
+  root.tell(edit left)
+  _ = left.act(is_time_up: true)
+  expect left.latest.round == 1 and not left.has_stopped() and not root.has_stopped()
+}
+
+test "a decision that's made once time is up stops each process that it reaches" {
+  var (root, left, right) = ready_trio()
+  for message in root.act(is_time_up: true) {
+    if message.recipient == 2 { right.receive(message) }
+  }
+
+  expect root.has_stopped() and right.has_stopped() and not left.has_stopped()
+
+  // A process that has run out of time still shows the decision to a replacement root.
+  right.notice(0)
+  right.tell(edit left)
+  expect left.has_stopped() and left.latest == root.latest
 }

@@ -4,7 +4,11 @@ import ./node { Decision }
 import ./plan { Failure }
 import ./retry { Policy }
 
-pub type Move = vote(step: Int, number: Int) | finish | give_up(step: Int)
+pub type Move =
+  | vote(step: Int, number: Int)
+  | finish
+  | give_up(step: Int)
+  | run_out_of_time(step: Int)
 
 // What a process does once it has returned these results.
 pub fn move_after(results: [Frozen<Decision>], policy: Policy) -> Move {
@@ -25,7 +29,12 @@ pub fn move_after(results: [Frozen<Decision>], policy: Policy) -> Move {
     }
   }
 
-  if step > policy.steps { :finish } else { :vote(step, number) }
+  if step > policy.steps { return :finish }
+  if results.any(result => result.was_time_up) {
+    :run_out_of_time(step)
+  } else {
+    :vote(step, number)
+  }
 }
 
 pub fn fails_in(failure: Failure, move: Move) -> Bool {
@@ -41,7 +50,7 @@ fn voted_in(job: Cluster, policy: Policy, rank: Size, index: Size, move: Move) -
   job.votes_cast[rank] > index and move_after(job.returned[rank][..index], policy) == move
 }
 
-// Rules 1 to 4, 6 and 8, which hold at every moment.
+// Rules 1 to 4, 6 and 8, and that nobody stops for time too soon. These hold at every moment.
 pub fn expect_safe(job: Cluster, policy: Policy, failures: [Failure]) {
   living = job.survivors()
   furthest = living.max_by(rank => job.returned[rank].size) else return
@@ -57,6 +66,7 @@ pub fn expect_safe(job: Cluster, policy: Policy, failures: [Failure]) {
     expect decision.round == index + 1
     expect move == :vote(decision.attempt.step, decision.attempt.number)
     expect job.crashed.has_all(decision.casualties)
+    expect job.is_time_up or not decision.was_time_up
     if index > 0 {
       expect decision.casualties.has_all(agreed[index - 1].casualties)
     }
@@ -79,8 +89,10 @@ pub fn expect_finished(job: Cluster, policy: Policy) {
   living = job.survivors()
   for rank in living {
     returned = job.returned[rank]
-    expect move_after(returned, policy) is :finish | :give_up(_)
+    move = move_after(returned, policy)
+    is_out_of_time = job.is_time_up and move is :run_out_of_time(_)
+    expect is_out_of_time or move is :finish | :give_up(_)
     expect returned.size == job.votes_cast[rank] and returned.size == job.returned[living[0]].size
-    if policy.retries is none { expect returned.size == policy.steps }
+    if policy.retries is none and not is_out_of_time { expect returned.size == policy.steps }
   }
 }
