@@ -34,13 +34,15 @@ pub data Record {
 
 type Replay {
   job: Cluster,
+  time_limit: Count?,
   now: Instant = Instant { tick: 0, order: 0 },
   starts: Map<MessageId, Instant> = Map(),
   record: Record = Record {},
 }
 
 pub fn History.of(plan: Plan) -> History {
-  var replay = Replay { job: Cluster(plan.size, plan.policy(), plan.failures) }
+  job = Cluster(plan.size, plan.policy(), plan.failures)
+  var replay = Replay { job, time_limit: plan.time_limit }
   simulation = simulator.run(plan, (tick, happening) => replay.follow(tick, happening))
   expect replay.job.in_flight.is_empty() and replay.job.sent_count == simulation.job.sent_count
   expect replay.job.returned == simulation.job.returned
@@ -52,6 +54,7 @@ pub fn History.of(plan: Plan) -> History {
 fn Replay.follow(edit self, tick: Tick, happening: Happening) {
   expect tick >= @now.tick
   @now = Instant { tick, order: @now.order + 1 }
+  if @time_limit is some(limit) and tick >= limit { @job.reach_time_limit() }
   match happening {
     :voted(rank, attempt) => {
       expect move_after(@job.returned[rank], @job.policy) == :vote(attempt.step, attempt.number)
@@ -160,4 +163,12 @@ pub fn random_plan_with_retries(seed: u32) -> Plan {
   }
 
   plan
+}
+
+// Its limit falls anywhere from the start of the run to just past the last return.
+pub fn random_plan_with_time_limit(seed: u32) -> Plan {
+  var rng = random.new(Int(seed) + (1 << 32))
+  plan = if rng.chance(0.5) { random_plan(seed) } else { random_plan_with_retries(seed) }
+  end = simulator.run(plan, (_, _) => {}).costs.map((_, cost) => cost.end).max() else 0
+  Plan { ..plan, time_limit: Count(rng.between(0, Int(end) + 1)) }
 }

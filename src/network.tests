@@ -145,6 +145,21 @@ test "a step's random crashes happen even if only a dying process begins it" {
   expect gave_up > 0
 }
 
+test "past the time limit, a random crash only happens if its step was begun" {
+  // The root would begin step 2 at tick 4, and a crash in step 1 may come as late as tick 7.
+  plan = Plan { size: 8, steps: 2, random_crashes: 1 }
+  var ticks = List<Tick>()
+  for seed in 0..200 {
+    // With retries that never keep step 1, the same crashes are drawn, and nobody begins step 2.
+    failures = List.filled_by(2, rank => Failure { rank, step: 1, check: "cfl" })
+    in_step_1 = History.of(Plan { ..plan, seed, retries: 0, failures }).record.crashes
+    expect History.of(Plan { ..plan, seed, time_limit: 0 }).record.crashes == in_step_1
+    ticks.extend(in_step_1.values())
+  }
+
+  expect distinct(ticks) == one_to(7) and 70 <= ticks.size <= 130
+}
+
 test "a named rank dies at its earliest tick, and is never picked at random" (seed: u32) {
   crashes: List<Crash> = [
     Crash { rank: 2, tick: 900 },

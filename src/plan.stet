@@ -83,6 +83,7 @@ pub data Plan {
   size: Positive,
   steps: Positive = 1,
   retries: Count? = none,
+  time_limit: Count? = none,  // Time is up from the start of this tick.
   seed: Int = 1,
   work: Positive = 1,  // From the start of a try to a process's vote.
   latency: Positive = 1,

@@ -59,6 +59,10 @@ pub fn run(plan: Plan, watch: fn(Tick, Happening)) -> Simulation {
   while simulation.timeline.advance() is some(events) {
     invariant identical(simulation.plan, plan) and simulation.forgets_nothing([])
 
+    if plan.time_limit is some(limit) and simulation.timeline.now >= limit {
+      simulation.job.reach_time_limit()
+    }
+
     for index, event in events {
       invariant identical(simulation.plan, plan) and simulation.forgets_nothing(events[index..])
 
