@@ -412,6 +412,12 @@ pub fn Cluster.has_given_up(self) -> Bool {
   @survivors().any(rank => @policy.gives_up_before(@nodes[rank].next))
 }
 
+// If the survivors stopped for time, returns the step that their next try would have been for.
+pub fn Cluster.resume_step(self) -> Size? {
+  process = @nodes[try @survivors().first()]
+  if process.has_stopped() and @policy.allows(process.next) { process.next.step } else { none }
+}
+
 // A process votes on its next try. Like `notify` and `deliver`, returns the messages that it sent.
 pub fn Cluster.vote(edit self, rank: Rank) -> List<MessageId> {
   require @is_alive(rank) and not @nodes[rank].has_voted and not @nodes[rank].has_stopped()

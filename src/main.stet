@@ -11,10 +11,13 @@ import ./story
 // With --retries, a try that's only discarded for new casualties is redone for free. If a check
 // fails and its step has no retry left, the survivors give up, and the exit code is 3.
 // TRIES needs --retries. It's one try, a range or every try, as in 2, 1-3 or all.
+// With --time-limit, the first try is always made, and one that's under way is always finished. If
+// another was due, the last line names the step to resume at, and the exit code is 4.
 data Options {
   processes: Positive = 4096,    // how many processes start
   steps: Positive = 3,           // how many time steps they vote on
   retries: Count?,               // redo each discarded step, up to N times for failed checks
+  time_limit: Count?,            // begin no more tries from the start of this tick
   failures: List<Failure>,       // fail a check in a step's first try, or in its TRIES
   crashes: List<Crash>,          // kill a process at a tick
   random_crashes: Count = 0,     // kill N other processes, at random moments
@@ -27,6 +30,7 @@ data Options {
 
 Options is cli.Cli {
   processes as "-n --processes",
+  time_limit as "--time-limit TICK",
   failures as "--fail RANK:STEP:CHECK[:TRIES]",
   crashes as "--crash RANK:TICK",
   work as "--work TICKS",
@@ -39,6 +43,7 @@ fn Options.plan(self) -> Plan {
     size: @processes,
     steps: @steps,
     retries: @retries,
+    time_limit: @time_limit,
     seed: @seed,
     work: @work,
     latency: @latency,
@@ -62,5 +67,6 @@ fn main() -> u8 {
     else return io.report(1, "survivors: every process crashed, so nobody is left to agree")
 
   for line in agreed.lines() { Console.print(line) }
-  if simulation.job.has_given_up() { 3 } else { 0 }
+  if simulation.job.has_given_up() { return 3 }
+  if simulation.job.resume_step() is not none { 4 } else { 0 }
 }

@@ -143,6 +143,8 @@ test "a plan that can't happen exits with 2" with scenarios {
     ("-n 0", "--processes must be 1 to 4294967295"),
     ("--retries -1", "--retries must be 0 to 4294967295"),
     ("--retries 4294967296", "--retries must be 0 to 4294967295"),
+    ("-n 3 --time-limit 4294967296", "--time-limit must be 0 to 4294967295"),
+    ("--time-limit -1", "--time-limit must be 0 to 4294967295"),
     ("--crash 1", "--crash must be RANK:TICK, as in 0:250"),
     ("--crash 1:-5", "--crash must be RANK:TICK, as in 0:250"),
     ("--fail 1:1:", bad_failure),
@@ -422,5 +424,188 @@ test "a dying process that goes on to the next step leaves no flag in the redone
       "tick 8: 1 votes in step 2 try 1",
       "tick 8: 1 returns from step 2 try 1: failed checks none, casualties 0 2",
     ]
+  })
+}
+
+test "once time is up, the job finishes its try and says where to resume" with scenarios {
+  with_tool(() => {
+    options = "-n 3 --steps 5 --time-limit 4"
+    expect run_command("{options} {lockstep}") == CommandResult {
+      exit_code: 4,
+      stdout: """
+        step 1: keep
+          failed checks: none
+          casualties:    none
+          message depth: 2, done at tick 3
+        step 2: keep
+          failed checks: none
+          casualties:    none
+          message depth: 2, done at tick 6
+        3 of 3 survived and agreed, with 8 messages
+        out of time: resume at step 3
+
+        """,
+    }
+  })
+}
+
+test "with retries, a job that runs out of time after a discard resumes at the same step"
+    with scenarios {
+  with_tool(() => {
+    options = "-n 7 --steps 3 --retries 2 --time-limit 6 --fail 5:2:cfl:1-2 --crash 6:40"
+    expect run_command("{options} {lockstep}") == CommandResult {
+      exit_code: 4,
+      stdout: """
+        step 1 try 1: keep
+          failed checks: none
+          casualties:    none
+          message depth: 4, done at tick 5
+        step 2 try 1: discard (1 failed check)
+          failed checks: cfl
+          casualties:    none
+          message depth: 4, done at tick 10
+        6 of 7 survived and agreed, with 24 messages
+        crashed after voting in the last step, and not listed: 6
+        steps kept: 1 of 3, tries: 2, ticks lost: 5 of 10
+        out of time: resume at step 2
+
+        """,
+    }
+  })
+}
+
+test "a limit of 0 allows one try, and without retries a discarded step isn't resumed"
+    with scenarios {
+  with_tool(() => {
+    options = "-n 4 --steps 3 --time-limit 0 --fail 3:1:mass --fail 2:2:nan --crash 0:0"
+    expect run_command("{options} {lockstep}") == CommandResult {
+      exit_code: 4,
+      stdout: """
+        step 1: discard (1 failed check, 1 new casualty)
+          failed checks: mass
+          casualties:    0
+          message depth: 2, done at tick 3
+        3 of 4 survived and agreed, with 5 messages
+        out of time: resume at step 2
+
+        """,
+    }
+  })
+}
+
+test "a job that finishes its last step after the limit isn't out of time" with scenarios {
+  with_tool(() => {
+    options = "-n 3 --steps 2 --retries 1 --time-limit 7 --fail 2:2:mass"
+    expect run_command("{options} {lockstep}") == CommandResult {
+      stdout: """
+        step 1 try 1: keep
+          failed checks: none
+          casualties:    none
+          message depth: 2, done at tick 3
+        step 2 try 1: discard (1 failed check)
+          failed checks: mass
+          casualties:    none
+          message depth: 2, done at tick 6
+        step 2 try 2: keep
+          failed checks: none
+          casualties:    none
+          message depth: 2, done at tick 9
+        3 of 3 survived and agreed, with 12 messages
+        steps kept: 2 of 2, tries: 3, ticks lost: 3 of 9
+
+        """,
+    }
+  })
+}
+
+test "a job that gives up after the limit isn't out of time" with scenarios {
+  with_tool(() => {
+    options = "-n 3 --steps 3 --retries 0 --time-limit 4 --fail 1:2:nan"
+    expect run_command("{options} {lockstep}") == CommandResult {
+      exit_code: 3,
+      stdout: """
+        step 1 try 1: keep
+          failed checks: none
+          casualties:    none
+          message depth: 2, done at tick 3
+        step 2 try 1: discard (1 failed check)
+          failed checks: nan
+          casualties:    none
+          message depth: 2, done at tick 6
+        3 of 3 survived and agreed, with 8 messages
+        steps kept: 1 of 3, tries: 2, ticks lost: 3 of 6
+        gave up on step 2: nan
+
+        """,
+    }
+  })
+}
+
+test "time is up from the start of its tick, and the trace doesn't mention it" with scenarios {
+  with_tool(() => {
+    options = "-n 1 --steps 4 --retries 0 --time-limit 2 --trace"
+    expect run_command("{options} {lockstep}") == CommandResult {
+      exit_code: 4,
+      stdout: """
+        tick 1: 0 votes in step 1 try 1
+        tick 1: 0 returns from step 1 try 1: failed checks none, casualties none
+        tick 2: 0 votes in step 2 try 1
+        tick 2: 0 returns from step 2 try 1: failed checks none, casualties none
+        step 1 try 1: keep
+          failed checks: none
+          casualties:    none
+          message depth: 0, done at tick 1
+        step 2 try 1: keep
+          failed checks: none
+          casualties:    none
+          message depth: 0, done at tick 2
+        1 of 1 survived and agreed, with 0 messages
+        steps kept: 2 of 4, tries: 2, ticks lost: 0 of 2
+        out of time: resume at step 3
+
+        """,
+    }
+  })
+}
+
+test "a limit that's never reached changes nothing" with scenarios {
+  with_tool(() => {
+    options =
+      "-n 15 --steps 2 --retries 1 --time-limit 4294967295 --fail 9:1:mass --crash 0:60 --seed 7"
+    expect run_command(options) == CommandResult {
+      stdout: """
+        step 1 try 1: discard (1 failed check, 1 new casualty)
+          failed checks: mass
+          casualties:    0
+          message depth: 6, done at tick 98
+        step 1 try 2: keep
+          failed checks: none
+          casualties:    0
+          message depth: 6, done at tick 159
+        step 2 try 1: keep
+          failed checks: none
+          casualties:    0
+          message depth: 6, done at tick 235
+        14 of 15 survived and agreed, with 80 messages
+        steps kept: 2 of 2, tries: 3, ticks lost: 98 of 235
+
+        """,
+    }
+  })
+}
+
+test "crashes past the time limit still happen, and may leave nobody" with scenarios {
+  with_tool(() => {
+    stderr = "survivors: every process crashed, so nobody is left to agree\n"
+    expect run_command("-n 2 --time-limit 0 --crash 0:900 --crash 1:999")
+      == CommandResult { exit_code: 1, stderr }
+  })
+}
+
+test "a time limit has to be a whole number" with scenarios {
+  with_tool(() => {
+    outcome = run_command("-n 3 --time-limit {each("soon", "1.5", "5s", "99999999999999999999")}")
+    expect outcome.exit_code == 2 and outcome.stdout == ""
+    expect outcome.stderr.contains("--time-limit")
   })
 }

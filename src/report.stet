@@ -39,6 +39,7 @@ pub fn agreed(simulation: Simulation) -> Text? {
     output.add("gave up on step {last.attempt.step}: {flags(last.failed)}\n")
   }
 
+  if job.resume_step() is some(step) { output.add("out of time: resume at step {step}\n") }
   output
 }
 

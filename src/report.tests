@@ -1,5 +1,5 @@
 // Compares the summary with one that's worked out from what happened in the run.
-import ./history { History, random_plan, random_plan_with_retries }
+import ./history { History, random_plan, random_plan_with_retries, random_plan_with_time_limit }
 import ./oracle { fails_in, move_after }
 import ./plan { Count, Failure, Plan }
 
@@ -74,19 +74,28 @@ fn expect_true_summary(plan: Plan) {
   has_given_up = move_after(decisions, plan.policy()) is :give_up(_)
   expect simulation.job.has_given_up() == has_given_up
 
+  // With retries the job resumes after its kept steps, and without them after all that it tried.
   kept = decisions.size - discarded.size
+  done = if plan.retries is none { decisions.size } else { kept }
+  is_out_of_time = move_after(decisions, plan.policy()) is :run_out_of_time(_)
+  expect (simulation.job.resume_step() is not none) == is_out_of_time
+  if is_out_of_time {
+    expect plan.time_limit is some(limit) and ends[decisions.size] >= limit
+    expect done < plan.steps and ending.pop() == "out of time: resume at step {done + 1}"
+  }
+
   if has_given_up {
     checks = decisions[decisions.size - 1].failed.keys().sorted()
     expect ending.pop() == "gave up on step {kept + 1}: {checks.join(" ")}"
   }
 
   if plan.retries is none {
-    expect decisions.size == plan.steps
+    expect (decisions.size == plan.steps) != is_out_of_time
   } else {
     lost = discarded.sum(round => ends[round] - ends[round - 1])
     ticks = "ticks lost: {lost} of {ends[decisions.size]}"
     expect ending.pop() == "steps kept: {kept} of {plan.steps}, tries: {decisions.size}, {ticks}"
-    expect (kept == plan.steps) != has_given_up
+    expect (kept == plan.steps) != (has_given_up or is_out_of_time)
   }
 
   messages = record.trips.size.with_noun("message", "messages")
@@ -105,6 +114,10 @@ test "the summary says what happened" (seed: u32) { expect_true_summary(random_p
 
 test "the summary says what happened with retries" (seed: u32) {
   expect_true_summary(random_plan_with_retries(seed))
+}
+
+test "the summary says what happened with a time limit" (seed: u32) {
+  expect_true_summary(random_plan_with_time_limit(seed))
 }
 
 test "the summary says what happened when kept and discarded steps are mixed" {

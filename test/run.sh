@@ -39,3 +39,17 @@ status=0
 [ $status -eq 3 ]
 expect_line "^steps kept: 1 of $most, tries: 2002, ticks lost: 6003 of 6006$"
 expect_line '^gave up on step 2: nan$'
+
+# A job with more steps than fit stops by itself, though its processes return on both sides of the
+# limit. The root decides step 1 by tick 170, and the last process only hears at tick 226.
+status=0
+"$PROGRAM" -n 4096 --steps $most --time-limit 200 > out || status=$?
+[ $status -eq 4 ]
+expect_line '^  message depth: 24, done at tick 226$'
+expect_line '^out of time: resume at step 3$'
+
+status=0
+"$PROGRAM" -n 4096 --steps 20 --random-crashes 10 --retries 2 --time-limit 3000 > out || status=$?
+[ $status -eq 4 ]
+kept=$(grep -c ': keep$' out)
+[ "$(tail -n 1 out)" = "out of time: resume at step $((kept + 1))" ]
