@@ -46,6 +46,11 @@ pub type Cluster {
   claim every decisions in @returned { are_in_order(decisions, @policy) }
   claim all_know_their_try(@nodes, @returned, @policy)
 
+  // No result says that time is up too soon, and nobody goes on after one that does.
+  claim every process in @nodes { @is_time_up or not process.latest.was_time_up }
+  claim every _, message in @in_flight { @is_time_up or not message.latest.was_time_up }
+  claim every decisions in @returned { ends_when_time_is_up(decisions) }
+
   // Each process keeps the last decision that it returned, and no survivor lacks an earlier one.
   claim every rank, decisions in @returned {
     decisions.size == @nodes[rank].latest.round
@@ -72,6 +77,7 @@ pub type Cluster {
     identical(@failures, old @failures) and @policy == old @policy
   }
   claim every method except [crash] { identical(@crashed, old @crashed) }
+  claim every method except [reach_time_limit] { @is_time_up == old @is_time_up }
   claim every method { only_grew(old @returned, @returned) }
 
   // A job stays on track unless a living process's message is lost. `act` and `send` run midway.
@@ -96,7 +102,7 @@ pub type Cluster {
   claim heeded_are_in_step(@chosen, @nodes, @in_flight, @crashed, @policy)
   claim every process in @nodes {
     if process.latest.round == 0 {
-      every rank: Int { not process.latest.casualties.has(rank) }
+      not process.latest.was_time_up and every rank: Int { not process.latest.casualties.has(rank) }
     }
   }
 
@@ -163,6 +169,18 @@ spec fn are_in_order(decisions: [Frozen<Decision>], policy: Policy) -> Bool {
   }
 }
 
+spec fn ends_when_time_is_up(decisions: [Frozen<Decision>]) -> Bool {
+  every index, decision in decisions { not decision.was_time_up or index == decisions.size - 1 }
+}
+
+// Time is up, and the last result that the process returned says so.
+pub spec fn Cluster.has_heard_time_is_up(self, rank: Int) -> Bool {
+  @is_time_up
+    and 0 <= rank < @returned.size
+    and @returned[rank].last() is some(decision)
+    and decision.was_time_up
+}
+
 spec fn is_within(ranks: BitSet, others: BitSet) -> Bool {
   every rank: Int {
     if ranks.has(rank) { others.has(rank) }
@@ -225,7 +243,7 @@ pub spec fn Cluster.has_nothing_due(self) -> Bool {
 }
 
 // A job never gets stuck: by the time that nothing is due, every survivor has finished the last
-// step or given up.
+// step, given up or run out of time.
 pub proof fn survivors_return(job: Cluster, rank: Rank) {
   require job.is_on_track() and job.has_nothing_due() and job.is_alive(rank)
   claim job.nodes[rank].has_stopped()
@@ -299,7 +317,8 @@ pub spec fn has_kept_just_those_before(
 }
 
 // Tries count from 1 within their step. A process gives up just when its step has had more tries
-// with a failed check than it has retries, and only stops otherwise after the last step.
+// with a failed check than it has retries, and only stops otherwise after the last step, or for
+// time.
 pub proof fn only_failed_checks_use_retries(job: Cluster, rank: Rank, retries: Size) {
   require rank < job.nodes.size and job.policy.retries == retries
 
@@ -307,7 +326,8 @@ pub proof fn only_failed_checks_use_retries(job: Cluster, rank: Rank, retries: S
   spec failed = failed_tries_of(next.step, job.returned[rank])
   claim next.number == tries_of(next.step, job.returned[rank]) + 1
   claim job.policy.gives_up_before(next) == (failed > retries)
-  claim job.nodes[rank].has_stopped() == (failed > retries or next.step > job.policy.steps)
+  claim job.nodes[rank].has_stopped()
+    == (failed > retries or next.step > job.policy.steps or job.has_heard_time_is_up(rank))
 
   tries_are_counted(next, job.returned[rank], job.returned[rank].size, job.policy)
 }
@@ -320,14 +340,15 @@ pub spec fn failed_tries_of(step: Int, decisions: [Frozen<Decision>]) -> Int {
   decisions.count(decision => decision.attempt.step == step and not decision.failed.is_empty())
 }
 
-// Without retries, a process tries each step once, and stops after the last.
+// Without retries, a process tries each step once, and stops after the last, or for time.
 pub proof fn each_step_has_one_try(job: Cluster, rank: Rank) {
   require rank < job.nodes.size and job.policy.retries is none
   claim every index, decision in job.returned[rank] {
     decision.attempt.step == index + 1 and decision.attempt.number == 1
   }
 
-  claim job.nodes[rank].has_stopped() == (job.returned[rank].size == job.policy.steps)
+  claim job.nodes[rank].has_stopped()
+    == (job.returned[rank].size == job.policy.steps or job.has_heard_time_is_up(rank))
 
   rounds_are_steps(job.nodes[rank].next, job.returned[rank], job.returned[rank].size, job.policy)
 }
@@ -475,7 +496,11 @@ pub fn Cluster.crash(edit self, rank: Rank) {
 }
 
 // The clock reaches the time limit. That moves nobody, until a root next decides.
-pub fn Cluster.reach_time_limit(edit self) { @is_time_up = true }
+pub fn Cluster.reach_time_limit(edit self) {
+  claim @is_time_up and identical(@nodes, old @nodes) and identical(@in_flight, old @in_flight)
+
+  @is_time_up = true
+}
 
 // A process gets a crash notice, which may be late but is never wrong.
 pub fn Cluster.notify(edit self, rank: Rank, casualty: Rank) -> List<MessageId> {

@@ -218,6 +218,7 @@ pub fn Node.act(edit self, is_time_up: Bool) -> List<Message> {
   claim @rank == old @rank and @size == old @size and identical(@dead, old @dead)
   claim @policy == old @policy
   claim @has_only_sent_since(old self) or @has_decided_since(old self)
+  claim if @latest.round > old @latest.round { @latest.was_time_up == is_time_up }
   claim if @rank < @size {
     every message in result { @may_send(message) }
   }

@@ -30,6 +30,8 @@ pub type Simulation {
   claim @job.nodes.size == @plan.size and identical(@job.failures, @plan.failures)
   claim @job.policy.steps == @plan.steps and @job.policy.retries == @plan.retries
 
+  claim if @job.is_time_up { @plan.time_limit is not none }
+
   // The network loses nothing that a survivor is waiting for.
   claim @job.is_on_track()
 
@@ -37,16 +39,17 @@ pub type Simulation {
 pub fn run(plan: Plan, watch: fn(Tick, Happening)) -> Simulation {
   require plan.problem() is none
   claim identical(result.plan, plan)
+  claim if plan.time_limit is none { not result.job.is_time_up }
 
-  // Every survivor finishes the last step, or gives up.
+  // Every survivor finishes the last step, gives up or runs out of time.
   claim every rank in 0..plan.size {
     result.job.crashed.has(rank) or result.job.nodes[rank].has_stopped()
   }
 
-  // Without retries, it returns from every step.
+  // Without retries, it returns from every step, unless it runs out of time.
   claim every rank in 0..plan.size {
     if plan.retries is none and not result.job.crashed.has(rank) {
-      result.job.returned[rank].size == plan.steps
+      result.job.returned[rank].size == plan.steps or result.job.has_heard_time_is_up(rank)
     }
   }
 
@@ -59,10 +62,7 @@ pub fn run(plan: Plan, watch: fn(Tick, Happening)) -> Simulation {
   while simulation.timeline.advance() is some(events) {
     invariant identical(simulation.plan, plan) and simulation.forgets_nothing([])
 
-    if plan.time_limit is some(limit) and simulation.timeline.now >= limit {
-      simulation.job.reach_time_limit()
-    }
-
+    simulation.read_clock()
     for index, event in events {
       invariant identical(simulation.plan, plan) and simulation.forgets_nothing(events[index..])
 
@@ -81,7 +81,7 @@ pub fn run(plan: Plan, watch: fn(Tick, Happening)) -> Simulation {
 
   prove every rank in 0..plan.size {
     if plan.retries is none and simulation.job.is_alive(rank) {
-      simulation.job.returned[rank].size == plan.steps
+      simulation.job.returned[rank].size == plan.steps or simulation.job.has_heard_time_is_up(rank)
     }
   } by {
     cluster.each_step_has_one_try(simulation.job, rank)
@@ -135,6 +135,10 @@ fn Simulation.schedule_within(edit self, longest: Size, event: Event) {
   claim @has_only_scheduled_since(old self) and @timeline.has(event)
 
   @timeline.schedule(@rng.between(1, longest), event)
+}
+
+fn Simulation.read_clock(edit self) {
+  if @plan.time_limit is some(limit) and @timeline.now >= limit { @job.reach_time_limit() }
 }
 
 fn Simulation.handle(edit self, event: Event) {
