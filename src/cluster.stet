@@ -28,6 +28,9 @@ pub type Cluster {
   // For each rank, the decisions that it has returned to the climate model, from round 1 on.
   pub readonly returned: List<List<Frozen<Decision>>>,
 
+  // Once time is up, the last round that anybody had begun by then.
+  under_way: ProofOnly<Size> = proof_only(0),
+
   // What the latest root to decide had returned by then.
   chosen: ProofOnly<List<Frozen<Decision>>> = proof_only([]),
 }
@@ -46,9 +49,9 @@ pub type Cluster {
   claim every decisions in @returned { are_in_order(decisions, @policy) }
   claim all_know_their_try(@nodes, @returned, @policy)
 
-  // No result says that time is up too soon, and nobody goes on after one that does.
-  claim every process in @nodes { @is_time_up or not process.latest.was_time_up }
-  claim every _, message in @in_flight { @is_time_up or not message.latest.was_time_up }
+  // No result says that time is up too soon or too late, and nobody goes on after one that does.
+  claim every process in @nodes { is_timely(process.latest, @is_time_up, @under_way) }
+  claim every _, message in @in_flight { is_timely(message.latest, @is_time_up, @under_way) }
   claim every decisions in @returned { ends_when_time_is_up(decisions) }
 
   // Each process keeps the last decision that it returned, and no survivor lacks an earlier one.
@@ -78,6 +81,9 @@ pub type Cluster {
   }
   claim every method except [crash] { identical(@crashed, old @crashed) }
   claim every method except [reach_time_limit] { @is_time_up == old @is_time_up }
+  claim every method {
+    if old @is_time_up { @is_time_up and @under_way == old @under_way }
+  }
   claim every method { only_grew(old @returned, @returned) }
 
   // A job stays on track unless a living process's message is lost. `act` and `send` run midway.
@@ -167,6 +173,12 @@ spec fn are_in_order(decisions: [Frozen<Decision>], policy: Policy) -> Bool {
   every index, decision in decisions {
     comes_next(decision.attempt, decisions, index, policy) and policy.allows(decision.attempt)
   }
+}
+
+// It only says that time is up if it is, and then any decision on the round under way says so.
+spec fn is_timely(decision: Decision, is_time_up: Bool, under_way: Int) -> Bool {
+  if not is_time_up { return not decision.was_time_up }
+  decision.round < under_way or (decision.round == under_way and decision.was_time_up)
 }
 
 spec fn ends_when_time_is_up(decisions: [Frozen<Decision>]) -> Bool {
@@ -353,6 +365,58 @@ pub proof fn each_step_has_one_try(job: Cluster, rank: Rank) {
   rounds_are_steps(job.nodes[rank].next, job.returned[rank], job.returned[rank].size, job.policy)
 }
 
+// A process only stops between tries, after at least one. It has returned from all that it voted
+// in.
+pub proof fn no_try_is_cut_short(job: Cluster, rank: Rank) {
+  require rank < job.nodes.size and job.nodes[rank].has_stopped() and job.policy.steps > 0
+  claim job.returned[rank].size == job.votes_cast[rank] and job.returned[rank].size > 0
+}
+
+// Until time is up, the limit stops nobody.
+pub proof fn none_stops_early(job: Cluster, rank: Rank) {
+  require rank < job.nodes.size and not job.is_time_up
+  claim job.nodes[rank].has_stopped() == not job.policy.allows(job.nodes[rank].next)
+}
+
+// Once time is up, nobody begins a try beyond the one that was under way.
+pub proof fn none_overruns(job: Cluster, rank: Rank) {
+  require rank < job.nodes.size and job.is_time_up
+  claim job.votes_cast[rank] <= job.under_way
+  claim job.nodes[rank].has_stopped() or job.returned[rank].size < job.under_way
+}
+
+// A job is only resumed if it neither finished nor gave up. Then no step is lost or done twice.
+pub proof fn resuming_is_safe(job: Cluster, rank: Rank) {
+  require job.is_alive(rank)
+  require every other in 0..job.nodes.size {
+    job.crashed.has(other) or job.nodes[other].has_stopped()
+  }
+
+  spec next = job.nodes[rank].next
+  spec results = job.returned[rank]
+  claim (job.resume_step() is none)
+    == (next.step > job.policy.steps or job.policy.gives_up_before(next))
+  claim if job.resume_step() is some(step) {
+    job.is_time_up
+      and step <= job.policy.steps
+      and if job.policy.retries is none {
+        step == results.size + 1
+      } else {
+        has_kept_just_those_before(step, results, results.size)
+      }
+  }
+
+  prove job.survivors().has(rank)
+  spec first = job.survivors()[0]
+  prove job.survivors().has(first)
+  survivors_stop_together(job, rank, first)
+  if job.policy.retries is none {
+    rounds_are_steps(next, results, results.size, job.policy)
+  } else {
+    no_step_is_skipped_or_repeated(job, rank)
+  }
+}
+
 // Messages can't go round forever: there's a limit on how many any order of events can send.
 pub proof fn messages_are_bounded(job: Cluster, rounds: Size) {
   require every decisions in job.returned { decisions.size <= rounds }
@@ -499,6 +563,13 @@ pub fn Cluster.crash(edit self, rank: Rank) {
 pub fn Cluster.reach_time_limit(edit self) {
   claim @is_time_up and identical(@nodes, old @nodes) and identical(@in_flight, old @in_flight)
 
+  // The round under way is the one after the furthest that anybody has returned from.
+  claim if not old @is_time_up {
+    @under_way == 1 or any decisions in @returned { @under_way == decisions.size + 1 }
+  }
+
+  spec furthest = @returned.map(decisions => decisions.size).max() else 0
+  @under_way = proof_only(if @is_time_up { @under_way } else { furthest + 1 })
   @is_time_up = true
 }
 
