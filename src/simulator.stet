@@ -30,10 +30,14 @@ pub type Simulation {
   claim @job.nodes.size == @plan.size and identical(@job.failures, @plan.failures)
   claim @job.policy.steps == @plan.steps and @job.policy.retries == @plan.retries
 
-  claim if @job.is_time_up { @plan.time_limit is not none }
+  claim if @job.is_time_up { @has_reached_time_limit() }
 
   // The network loses nothing that a survivor is waiting for.
   claim @job.is_on_track()
+
+spec fn Simulation.has_reached_time_limit(self) -> Bool {
+  @plan.time_limit is some(limit) and limit <= @timeline.now
+}
 
 // Runs until nothing is left to happen, and tells `watch` of each thing that does.
 pub fn run(plan: Plan, watch: fn(Tick, Happening)) -> Simulation {
@@ -53,6 +57,11 @@ pub fn run(plan: Plan, watch: fn(Tick, Happening)) -> Simulation {
     }
   }
 
+  // Time is up for just those events that come at the limit's tick or later.
+  claim before Simulation.handle(state, _) {
+    state.job.is_time_up == state.has_reached_time_limit()
+  }
+
   // Only a dead sender's message is ever lost.
   claim before Cluster.lose(job, id) {
     job.in_flight.get(id) is some(message) and job.crashed.has(message.sender)
@@ -65,6 +74,7 @@ pub fn run(plan: Plan, watch: fn(Tick, Happening)) -> Simulation {
     simulation.read_clock()
     for index, event in events {
       invariant identical(simulation.plan, plan) and simulation.forgets_nothing(events[index..])
+      invariant simulation.job.is_time_up == simulation.has_reached_time_limit()
 
       simulation.handle(event)
       for happening in simulation.news { watch(simulation.timeline.now, happening) }

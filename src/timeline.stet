@@ -12,6 +12,10 @@ pub type Timeline<T> {
 }
   claim every tick, _ in @events { @ticks.items().has(tick) }
 
+  // Time never goes back.
+  claim every method { @now >= old @now }
+  claim is_heap(@ticks.items(), (a, b) => a < b) and every tick in @ticks.items() { tick >= @now }
+
 pub spec fn Timeline.has(self, event: T) -> Bool {
   any _, batch in @events { batch.has(event) }
 }

@@ -21,6 +21,8 @@ spec fn keeps_events(earlier: Timeline<Event>, now: Timeline<Event>) -> Bool {
 // Everything that's due is on the timeline, or else was due `before` and isn't what was `handled`.
 spec fn Simulation.has_handled(self, before: Simulation, handled: Event) -> Bool {
   identical(@plan, before.plan)
+    and @timeline.now == before.timeline.now
+    and @job.is_time_up == before.job.is_time_up
     and keeps_events(before.timeline, @timeline)
     and every event: Event {
       if is_due(event, @job) {
@@ -32,6 +34,7 @@ spec fn Simulation.has_handled(self, before: Simulation, handled: Event) -> Bool
 spec fn Simulation.has_only_scheduled_since(self, before: Simulation) -> Bool {
   identical(@job, before.job)
     and identical(@plan, before.plan)
+    and @timeline.now == before.timeline.now
     and keeps_events(before.timeline, @timeline)
 }
 
