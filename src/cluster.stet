@@ -406,9 +406,7 @@ pub proof fn resuming_is_safe(job: Cluster, rank: Rank) {
       }
   }
 
-  prove job.survivors().has(rank)
   spec first = job.survivors()[0]
-  prove job.survivors().has(first)
   survivors_stop_together(job, rank, first)
   if job.policy.retries is none {
     rounds_are_steps(next, results, results.size, job.policy)
