@@ -32,8 +32,8 @@ A try is one whole vote. Without `--retries` each step has just one, whether it'
 - A try is under way from when any process begins it, even one that then dies. The root is the first
   to begin each, as it decides the one before. So it reads the clock then, and its decision says
   whether time was up. A process that only hears "not yet" after the limit still joins the next try.
-- A replacement root that adopts a decision adopts its reading of the clock. If the decision was lost
-  it reads the clock anew, so the survivors may stop short of a try that only the dead began.
+- A replacement root that adopts a decision adopts its reading of the clock. If the decision was
+  lost it reads the clock anew, so the survivors may stop short of a try that only the dead began.
 - A replacement root learns an earlier decision from its children. It decides nothing until each has
   spoken, and every message carries its sender's latest decision, so it never has to ask.
 - A process that dies may have returned another result than the survivors, and gone on to another

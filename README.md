@@ -29,8 +29,8 @@ Message depth is the longest chain of messages that led a process to return from
     tmp/main --help                                       # lists the delays and the seed too
 
 It exits with 0 if the survivors got through every step, 1 if everyone crashed, 2 for a bad command
-line, 3 if the survivors gave up, and 101 if its output can't be written (141 for a closed pipe). If
-memory runs out it exits with 102, unless the system kills it first.
+line, 3 if the survivors gave up, 4 if they ran out of time, and 101 if its output can't be written
+(141 for a closed pipe). If memory runs out it exits with 102, unless the system kills it first.
 
 Each process keeps a bit for every rank once some have died, so 100,000 processes can need 3 GB.
 Every crash is told to every process, so time and memory also grow with processes times crashes.
@@ -66,10 +66,34 @@ in `17:1:mass:2`, `17:1:mass:1-3` or `17:1:mass:all`.
 A try lasts from the end of the one before to its own "done at" tick, and ticks lost adds up the
 discarded ones. A random crash belongs to a step, so it doesn't happen if nobody begins that step.
 
+## Stopping at a time limit
+With `--time-limit TICK`, time is up from the start of that tick. The job finishes the try that's
+under way, and begins no other. The first try is always made. If the job had another try to make,
+the last line names that try's step, and the exit code is 4.
+
+    $ tmp/main -n 4096 --steps 20 --retries 2 --fail 9:2:cfl --time-limit 300
+    step 1 try 1: keep
+      failed checks: none
+      casualties:    none
+      message depth: 24, done at tick 226
+    step 2 try 1: discard (1 failed check)
+      failed checks: cfl
+      casualties:    none
+      message depth: 24, done at tick 434
+    4096 of 4096 survived and agreed, with 16,380 messages
+    steps kept: 1 of 20, tries: 2, ticks lost: 208 of 434
+    out of time: resume at step 2
+
+A try is under way as soon as the root begins it, while the previous decision is still on its way
+down the tree. Here the root begins step 2 at tick 132, so a limit of 133 also ends at tick 434. To
+fit a slot, leave room for about two tries, and more if crashes are slow to be noticed. `--crash`
+keeps its tick, even past the limit.
+
 ## What's proved
-These hold for any number of processes, steps and retries, any crashes, and any order, delay or loss
-of messages, given that a crash notice is never wrong. The claims are in src/cluster.stet, and the
-verdict's are in src/report.stet. Without `--retries`, each step has exactly one try.
+These hold for any number of processes, steps and retries, any time limit, any crashes, and any
+order, delay or loss of messages, given that a crash notice is never wrong. The claims are in
+src/cluster.stet, the verdict's are in src/report.stet, and the clock's are in src/simulator.stet.
+Without `--retries`, each step that's reached has exactly one try.
 
 - Any two survivors that have returned from a try returned exactly the same flags and casualties,
   and a result never changes once it's returned. A process that has since died may have had another.
@@ -85,25 +109,32 @@ verdict's are in src/report.stet. Without `--retries`, each step has exactly one
   same point. Each process's next try follows from the results that it has itself returned.
 - With `--retries N`, no process is in a step before it has kept the earlier ones, or after it has
   kept that one. It gives up exactly when N + 1 tries of a step have had a failed check, and
-  otherwise only stops once it has kept every step.
+  otherwise only stops once it has kept every step, or heard that time is up.
+- Time is up exactly from the limit's tick, and never without a limit. Until then it stops nobody.
+- A process only stops after its first try, and once it has returned from every try that it voted
+  in. Once time is up, nobody goes more than one try past the furthest that anyone had returned
+  from by then.
+- Once the survivors have stopped, there's a step to resume at exactly if they neither finished nor
+  gave up. With `--retries` it's the first that wasn't kept, and otherwise the first that wasn't
+  tried.
 - Messages can't go round forever: n processes send at most 2n²(t + 1) while they return from t
   tries. That's far above the real count, and says nothing about speed.
 
 These two also need every message between living processes to arrive.
 
 - The vote never gets stuck. Once the survivors have cast their votes, heard of every crash and got
-  each other's messages, they have all finished the last step, or all given up.
+  each other's messages, they have all finished the last step, all given up, or all run out of time.
 - The simulator loses no living process's message, and doesn't stop while a vote, a notice or a
-  message is due. So when a run ends, the survivors have all finished or all given up, and without
-  `--retries` they have returned from every step. Those claims are in src/simulator.stet.
+  message is due. So when a run ends, the survivors have all stopped, and without `--retries` they
+  have returned from every step unless time ran out. Those claims are in src/simulator.stet.
 
-The proofs stop at what the processes return, their next move and each try's verdict. They don't
-show that the simulator's own loop ends, that nothing panics, or that memory suffices.
+The proofs stop at what the processes return, their next move, each try's verdict and the step to
+resume at. They don't show that the simulator's own loop ends, that nothing panics, or that memory
+suffices.
 
 ## What's checked on every run
-A process only votes once in a try, only while it's alive, and never after it has finished or given
-up. A crash notice only names a process that has crashed. The command panics if any of these is
-false.
+A process only votes once in a try, only while it's alive, and never after it has stopped. A crash
+notice only names a process that has crashed. The command panics if any of these is false.
 
 ## What's only tested
 - **That a run ends without a panic,** on generated plans of up to 100 processes, and in the built
@@ -112,6 +143,8 @@ false.
   Half of a dead sender's reports and decisions are lost. The crashes are those that were asked for,
   and random ones fall evenly on the ranks and the steps, and wait for their step to begin. Events
   come at their exact ticks, however long the run.
+- **That a run is the same as without `--time-limit` until time is up,** by comparing the traces of
+  generated runs. Those also check that a survivor who begins a try in time sees it through.
 - **Message depth,** against a slow search for the longest chain in runs with crashes.
 - **The printing.** Each line of the summary, with the counts in its verdict and its totals, is
   compared with what happened in generated runs. The trace's events are replayed, with the try that
@@ -121,13 +154,14 @@ false.
 
 The tests also try NOTES.md's rules 1 to 6 and 8 in every order of events for 3 processes over three
 steps, 4 over two steps, and 5 over one step with up to two crashes. With retries they do so over
-two steps, for 3 processes, and for 4 with up to two crashes. They try random orders for more.
+two steps, for 3 processes, and for 4 with up to two crashes. They try random orders for more. With
+time up at every possible moment, they try every order for 3 processes, and for 4 with one crash.
 
 ## The code
 | In src/ | What's there |
 |-|-|
 | tree.stet, node.stet, retry.stet | The rules that one process follows |
-| cluster.stet | All the processes and their messages, with no notion of time |
+| cluster.stet | All the processes and their messages, with no notion of ticks |
 | proofs/ | Why the claims hold. Start with agreement.stet, then tries.stet and progress.stet |
 | simulator.stet, timeline.stet, depth.stet | The simulated network |
 | main.stet, plan.stet, report.stet, story.stet | The command, its options, its summary and its trace |
