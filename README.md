@@ -91,9 +91,8 @@ keeps its tick, even past the limit.
 
 ## What's proved
 These hold for any number of processes, steps and retries, any time limit, any crashes, and any
-order, delay or loss of messages, given that a crash notice is never wrong. The claims are in
-src/cluster.stet, the verdict's are in src/report.stet, and the clock's are in src/simulator.stet.
-Without `--retries`, each step that's reached has exactly one try.
+order, delay or loss of messages. They assume that a crash notice is never wrong, and that all
+processes read the same clock. Without `--retries`, each step that's reached has exactly one try.
 
 - Any two survivors that have returned from a try returned exactly the same flags and casualties,
   and a result never changes once it's returned. A process that has since died may have had another.
@@ -101,24 +100,26 @@ Without `--retries`, each step that's reached has exactly one try.
   processes that crashed are listed, so a survivor's failed check always appears.
 - No check is flagged unless a process that failed it in that step and try lived to vote there. A
   dying process's vote in some other try is never counted.
-- Each process either voted in a try or is on that try's list, and a casualty stays on the list.
+- Each process either voted in a try or is on that try's list, and a casualty stays on the list. One
+  that dies after voting may be left off that try's list, so the try may still be kept.
 - A process that has returned a decision still holds it for as long as any survivor lacks it.
 - A try's verdict is "keep" exactly when it has no flag and no new casualty. Then every process
   that wasn't already a casualty voted in it, and failed no check.
 - All survivors make the same tries in the same order, and any two that have stopped did so at the
   same point. Each process's next try follows from the results that it has itself returned.
-- With `--retries N`, no process is in a step before it has kept the earlier ones, or after it has
-  kept that one. It gives up exactly when N + 1 tries of a step have had a failed check, and
+- With `--retries N`, no process begins a step before it has kept the earlier ones, or redoes one
+  that it has kept. It gives up exactly when N + 1 tries of a step have had a failed check, and
   otherwise only stops once it has kept every step, or heard that time is up.
 - Time is up exactly from the limit's tick, and never without a limit. Until then it stops nobody.
-- A process only stops after its first try, and once it has returned from every try that it voted
-  in. Once time is up, nobody goes more than one try past the furthest that anyone had returned
-  from by then.
+- Unless it crashes, a process only stops once it has finished its first try, and every try that it
+  voted in. The survivors may stop short of a try that only the dead began.
+- Once time is up, the job makes at most one more try than the furthest process had finished by
+  then. That limits the tries, and not how many ticks the job runs over.
 - Once the survivors have stopped, there's a step to resume at exactly if they neither finished nor
-  gave up. With `--retries` it's the first that wasn't kept, and otherwise the first that wasn't
-  tried.
-- Messages can't go round forever: n processes send at most 2n²(t + 1) while they return from t
-  tries. That's far above the real count, and says nothing about speed.
+  gave up. With `--retries`, every step before it was kept, and no other. Without `--retries`, it's
+  the step after the last one tried, even if that was discarded.
+- Messages can't go round forever: n processes send at most 2n²(t + 1) messages in t tries. That's
+  far above the real count, and says nothing about speed.
 
 These two also need every message between living processes to arrive.
 
@@ -126,11 +127,12 @@ These two also need every message between living processes to arrive.
   each other's messages, they have all finished the last step, all given up, or all run out of time.
 - The simulator loses no living process's message, and doesn't stop while a vote, a notice or a
   message is due. So when a run ends, the survivors have all stopped, and without `--retries` they
-  have returned from every step unless time ran out. Those claims are in src/simulator.stet.
+  have returned from every step unless time ran out.
 
 The proofs stop at what the processes return, their next move, each try's verdict and the step to
 resume at. They don't show that the simulator's own loop ends, that nothing panics, or that memory
-suffices.
+suffices. The claims are in src/cluster.stet, src/report.stet (the verdict) and src/simulator.stet
+(the clock and the simulator).
 
 ## What's checked on every run
 A process only votes once in a try, only while it's alive, and never after it has stopped. A crash
