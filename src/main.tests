@@ -609,3 +609,184 @@ test "a time limit has to be a whole number" with scenarios {
     expect outcome.stderr.contains("--time-limit")
   })
 }
+
+test "a limit of 0 stops after the first step" with scenarios {
+  with_tool(() => {
+    options = "-n 3 --steps 3 --time-limit 0"
+    expect run_command("{options} {lockstep}") == CommandResult {
+      exit_code: 4,
+      stdout: """
+        step 1: keep
+          failed checks: none
+          casualties:    none
+          message depth: 2, done at tick 3
+        3 of 3 survived and agreed, with 4 messages
+        out of time: resume at step 2
+
+        """,
+    }
+  })
+}
+
+test "with no retries, a failed check in step 1 ends the job" with scenarios {
+  with_tool(() => {
+    options = "-n 3 --steps 3 --retries 0 --fail 0:1:a"
+    expect run_command("{options} {lockstep}") == CommandResult {
+      exit_code: 3,
+      stdout: """
+        step 1 try 1: discard (1 failed check)
+          failed checks: a
+          casualties:    none
+          message depth: 2, done at tick 3
+        3 of 3 survived and agreed, with 4 messages
+        steps kept: 0 of 3, tries: 1, ticks lost: 3 of 3
+        gave up on step 1: a
+
+        """,
+    }
+  })
+}
+
+test "a run with no survivors still prints its trace" with scenarios {
+  with_tool(() => {
+    options = "-n 2 --steps 3 --crash 0:0 --crash 1:0 --trace"
+    expect run_command("{options} {lockstep}") == CommandResult {
+      exit_code: 1,
+      stderr: "survivors: every process crashed, so nobody is left to agree\n",
+      stdout: """
+        tick 0: 0 crashes
+        tick 0: 1 crashes
+
+        """,
+    }
+  })
+}
+
+test "the root hears from all the orphans of a block of low ranks" with scenarios {
+  with_tool(() => {
+    options = "-n 31 --steps 4 --fail 30:1:mass --fail 19:2:cfl --fail 14:4:nan --crash 1:0"
+      + " --crash 2:0 --crash 3:0 --crash 4:0 --crash 5:0 --crash 6:0 --crash 9:6"
+    expect run_command("{options} {lockstep}") == CommandResult {
+      stdout: """
+        step 1: discard (1 failed check, 6 new casualties)
+          failed checks: mass
+          casualties:    1-6
+          message depth: 4, done at tick 5
+        step 2: discard (1 failed check, 1 new casualty)
+          failed checks: cfl
+          casualties:    1-6 9
+          message depth: 4, done at tick 10
+        step 3: keep
+          failed checks: none
+          casualties:    1-6 9
+          message depth: 4, done at tick 15
+        step 4: discard (1 failed check)
+          failed checks: nan
+          casualties:    1-6 9
+          message depth: 4, done at tick 20
+        24 of 31 survived and agreed, with 190 messages
+
+        """,
+    }
+  })
+}
+
+test "a replacement root takes over the orphans of a block of low ranks" with scenarios {
+  with_tool(() => {
+    options = "-n 31 --steps 3 --retries 1 --fail 15:2:mass:1-2 --crash 1:0 --crash 2:0 --crash 3:0"
+      + " --crash 4:0 --crash 5:0 --crash 6:0 --crash 0:11"
+    expect run_command("{options} {lockstep}") == CommandResult {
+      exit_code: 3,
+      stdout: """
+        step 1 try 1: discard (6 new casualties)
+          failed checks: none
+          casualties:    1-6
+          message depth: 4, done at tick 5
+        step 1 try 2: keep
+          failed checks: none
+          casualties:    1-6
+          message depth: 4, done at tick 10
+        step 2 try 1: discard (1 failed check, 1 new casualty)
+          failed checks: mass
+          casualties:    0-6
+          message depth: 4, done at tick 15
+        step 2 try 2: discard (1 failed check)
+          failed checks: mass
+          casualties:    0-6
+          message depth: 4, done at tick 20
+        24 of 31 survived and agreed, with 202 messages
+        steps kept: 1 of 3, tries: 4, ticks lost: 15 of 20
+        gave up on step 2: mass
+
+        """,
+    }
+  })
+}
+
+test "failed checks may be repeated, overlap and come in any order" with scenarios {
+  with_tool(() => {
+    options = "-n 5 --steps 3 --retries 3 --fail 4:3:nan --fail 4:1:mass:2-3 --fail 4:1:mass:1-2"
+      + " --fail 4:1:cfl:2 --fail 0:1:sum --fail 1:1:sum --fail 2:1:sum --fail 3:1:sum"
+      + " --fail 4:1:sum --fail 4:3:nan --fail 0:2:late:2-4294967295"
+    expect run_command("{options} {lockstep}") == CommandResult {
+      stdout: """
+        step 1 try 1: discard (2 failed checks)
+          failed checks: mass sum
+          casualties:    none
+          message depth: 4, done at tick 5
+        step 1 try 2: discard (2 failed checks)
+          failed checks: cfl mass
+          casualties:    none
+          message depth: 4, done at tick 10
+        step 1 try 3: discard (1 failed check)
+          failed checks: mass
+          casualties:    none
+          message depth: 4, done at tick 15
+        step 1 try 4: keep
+          failed checks: none
+          casualties:    none
+          message depth: 4, done at tick 20
+        step 2 try 1: keep
+          failed checks: none
+          casualties:    none
+          message depth: 4, done at tick 25
+        step 3 try 1: discard (1 failed check)
+          failed checks: nan
+          casualties:    none
+          message depth: 4, done at tick 30
+        step 3 try 2: keep
+          failed checks: none
+          casualties:    none
+          message depth: 4, done at tick 35
+        5 of 5 survived and agreed, with 56 messages
+        steps kept: 3 of 3, tries: 7, ticks lost: 20 of 35
+
+        """,
+    }
+  })
+}
+
+test "high ranks and low ones die in a large job" with scenarios {
+  with_tool(() => {
+    options = "-n 3000 --steps 3 --fail 2997:3:mass --crash 2999:0 --crash 63:0 --crash 64:0"
+      + " --crash 2998:23"
+    expect run_command("{options} {lockstep}") == CommandResult {
+      stdout: """
+        step 1: discard (3 new casualties)
+          failed checks: none
+          casualties:    63-64 2999
+          message depth: 22, done at tick 23
+        step 2: discard (1 new casualty)
+          failed checks: none
+          casualties:    63-64 2998-2999
+          message depth: 22, done at tick 46
+        step 3: discard (1 failed check)
+          failed checks: mass
+          casualties:    63-64 2998-2999
+          message depth: 22, done at tick 69
+        2996 of 3000 survived and agreed, with 17,972 messages
+
+        """,
+    }
+  })
+}
