@@ -1,6 +1,7 @@
 // The command: reads a plan from the arguments, simulates it, and prints what was agreed.
 import cli
 import io
+import system { Stdout }
 import ./plan { Count, Crash, Failure, Plan, Positive }
 import ./report
 import ./simulator
@@ -55,6 +56,11 @@ fn Options.plan(self) -> Plan {
 }
 
 fn main() -> u8 {
+  // However the job ends, it exits with 101 unless all that it printed is known to be written.
+  claim after Console.print(_) returned _ { result == 101 or Stdout.flush returned :done }
+  claim after Console.line(_) returned _ { result == 101 or Stdout.flush returned :done }
+  claim never uses Stdout except [Console.print, Console.line, Stdout.flush]
+
   options = cli.read<Options>("survivors") catch e { return cli.report(e) }
   wanted = options.plan()
   if wanted.problem() is some(problem) { return cli.report(cli.invalid("survivors", problem)) }
