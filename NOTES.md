@@ -21,6 +21,7 @@ A try is one whole vote. Without `--retries` each step has just one, whether it'
 9. The time limit never cuts a try short, and never stops the job before time is up. Once it's up,
    nobody begins a try beyond the one that's under way.
 10. Until time is up, a run is the same as without `--time-limit`, for the same seed.
+11. A run that loses any of its standard output never exits with 0, 1, 3 or 4.
 
 ## Other rules that a user would notice
 - A try is kept only with no failed check and no new casualty, since a dead process may have taken a

@@ -29,8 +29,9 @@ Message depth is the longest chain of messages that led a process to return from
     tmp/main --help                                       # lists the delays and the seed too
 
 It exits with 0 if the survivors got through every step, 1 if everyone crashed, 2 for a bad command
-line, 3 if the survivors gave up, 4 if they ran out of time, and 101 if its output can't be written
-(141 for a closed pipe). If memory runs out it exits with 102, unless the system kills it first.
+line, 3 if the survivors gave up, and 4 if they ran out of time. However the job ended, if any of
+its standard output can't be written it says so and exits with 101 (or quietly with 141, for a
+closed pipe). If memory runs out it exits with 102, unless the system kills it first.
 
 Each process keeps a bit for every rank once some have died, so 100,000 processes can need 3 GB.
 Every crash is told to every process, so time and memory also grow with processes times crashes.

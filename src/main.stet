@@ -61,6 +61,13 @@ fn main() -> u8 {
   claim after Console.line(_) returned _ { result == 101 or Stdout.flush returned :done }
   claim never uses Stdout except [Console.print, Console.line, Stdout.flush]
 
+  code = run()
+  if Stdout.flush() is :done { return code }
+  io.report(101, "The program couldn't write its standard output.")
+}
+
+// Returns the exit code for how the job ended.
+fn run() -> u8 {
   options = cli.read<Options>("survivors") catch e { return cli.report(e) }
   wanted = options.plan()
   if wanted.problem() is some(problem) { return cli.report(cli.invalid("survivors", problem)) }
