@@ -1,0 +1,36 @@
+#!/bin/sh
+# Times long jobs in pairs that send about as many messages, and so should take about as long.
+set -eu
+
+failed=0
+
+# Runs the built program, $PROGRAM, and prints its CPU time in milliseconds.
+cpu_ms() (
+  "$PROGRAM" "$@" > out
+  times > spent
+  awk -F '[ms ]' 'END { printf "%d\n", 60000 * ($1 + $4) + 1000 * ($2 + $5) }' spent
+)
+
+# Takes a name, the options that both runs share, and each run's own. The first may take at most
+# twice as long as the second. A busy machine can slow any one run, so the pair gets three chances.
+expect_as_quick() {
+  for _ in 1 2 3; do
+    first=$(cpu_ms $2 $3)
+    second=$(cpu_ms $2 $4)
+    echo "$1 ($2): $first ms against $second ms"
+    if [ "$first" -le $((2 * second)) ]; then return; fi
+  done
+
+  echo "too slow: $1"
+  failed=1
+}
+
+# Takes ranks as seq does.
+crashes() { seq -f '--crash %g:60' "$@"; }
+
+for retries in "" "--retries 1"; do
+  expect_as_quick "low ranks die" "-n 1024 --steps 600 $retries" \
+    "$(crashes 1 512)" "$(crashes 512 1023)"
+done
+
+exit $failed
