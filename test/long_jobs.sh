@@ -33,4 +33,26 @@ for retries in "" "--retries 1"; do
     "$(crashes 1 512)" "$(crashes 512 1023)"
 done
 
+# Sets `drawn` to a number below the given one. The numbers are the same on every machine.
+draw() {
+  seed=$(((seed * 1103515245 + 12345) % 2147483648))
+  drawn=$((seed / 65536 % $1))
+}
+
+# With every delay at one tick, reports arrive in order, which is the worst case for some searches.
+lockstep="--work 1 --latency 1 --notice-delay 1"
+
+# Whichever ranks die, and however lopsided that leaves the tree, a step costs what it would if as
+# many had died from the top. Each draw is a block of low ranks, and then some more anywhere.
+seed=1
+for options in "" "--retries 1" "$lockstep" "$lockstep --retries 1"; do
+  for lowest in 0 1; do
+    draw 700 && last=$((300 + drawn))
+    draw 40 && others=$drawn
+    expect_as_quick "ranks $lowest-$last and $others others die" "-n 2048 --steps 300 $options" \
+      "$(crashes $lowest $last; crashes $((last + 1)) 25 $((last + 25 * others)))" \
+      "$(crashes $((2047 - (last - lowest) - others)) 2047)"
+  done
+done
+
 exit $failed
