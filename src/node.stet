@@ -4,6 +4,7 @@
 part proofs/traffic
 
 import bitset { BitSet }
+import ./neighbors { Neighbors }
 import ./retry { Policy, Try }
 import ./tree { Rank, are_linked, is_lowest, is_under, leads }
 
@@ -46,6 +47,7 @@ pub type Node {
   pub readonly size: Size,
   pub readonly policy: Policy,
   pub readonly dead: BitSet = BitSet.new(),
+  neighbors: Neighbors,
 
   // One decision is enough. Every survivor voted in its round, and so had finished the one before.
   pub readonly latest: Frozen<Decision>,
@@ -62,6 +64,14 @@ pub type Node {
   claim if @reported_to is some(above) { leads(@dead, above, @rank) }
   claim if @has_voted { not @has_stopped() }
   claim every method { (old self).sends_used() <= @sends_used() }
+
+  // What it remembers of its neighbors is never out of date.
+  claim @neighbors.are_current(@rank, @size, @dead)
+  claim @neighbors.heard_count <= @neighbors.children.size
+  claim every at, child in @neighbors.children {
+    (at >= @neighbors.heard_count or @heard.has(child))
+      and (at >= @neighbors.informed_count or @latest.round == 0 or @informed.has(child))
+  }
 
 // Its own vote is in, and so is a report for everyone under `top` that it doesn't know to be dead.
 pub spec fn Node.has_heard_all_under(self, top: Int) -> Bool {
@@ -165,7 +175,13 @@ pub spec fn Node.has_received_since(self, before: Node, message: Message) -> Boo
 
 pub fn Node.new(rank: Rank, size: Size, policy: Policy) -> Node {
   start = Decision { round: 0, attempt: Try { step: 0 }, failed: Set(), casualties: BitSet.new() }
-  Node { rank, size, policy, latest: Frozen.of(start) }
+  Node {
+    rank,
+    size,
+    policy,
+    neighbors: Neighbors(rank, size, BitSet.new()),
+    latest: Frozen.of(start),
+  }
 }
 
 // It has finished the last step, given up or run out of time. It votes no more, but still takes its
@@ -181,7 +197,9 @@ pub fn Node.vote(edit self, failed: Checks) {
 }
 
 // Takes in a crash notice.
-pub fn Node.notice(edit self, casualty: Rank) { @dead.add(casualty) }
+pub fn Node.notice(edit self, casualty: Rank) {
+  if @dead.add(casualty) { @neighbors.mend(@rank, @size, @dead) }
+}
 
 pub fn Node.receive(edit self, message: Message) {
   claim @has_received_since(old self, message)
@@ -195,7 +213,11 @@ pub fn Node.receive(edit self, message: Message) {
   // the dead now, a replacement root could make another.
   if @dead.has(message.sender) { return }
 
-  @dead.add_all(message.dead)
+  if not @dead.has_all(message.dead) {
+    @dead.add_all(message.dead)
+    @neighbors.mend(@rank, @size, @dead)
+  }
+
   if message.latest.round > @latest.round { @finish(message.latest) }
   proof sends_stay_used(old self, self)
 
@@ -226,11 +248,9 @@ pub fn Node.act(edit self, is_time_up: Bool) -> List<Message> {
   claim @is_settled() and @has_really_sent(old self, result)
   claim if @rank < @size { (old self).sends_used() + result.size <= @sends_used() }
 
-  parent = tree.parent(@rank, @dead)
-  children = tree.children(@rank, @size, @dead)
-  has_all_votes = @has_voted and children.all(child => @heard.has(child))
+  has_all_votes = @has_voted and @neighbors.have_all_reported(@heard)
   var outgoing = List<Message>()
-  if parent is some(above) {
+  if @neighbors.parent is some(above) {
     if has_all_votes and @reported_to != above {
       @reported_to = above
       @informed.add(above)
@@ -251,16 +271,16 @@ pub fn Node.act(edit self, is_time_up: Bool) -> List<Message> {
   }
 
   spec settled = self
-  for index, child in children {
+  while @neighbors.children.get(@neighbors.informed_count) is some(child) {
     invariant (old self).sends_used() + (if @rank < @size { outgoing.size } else { 0 })
       <= @sends_used()
     invariant every other in settled.informed { @informed.has(other) }
-    invariant every other in children[..index] { @latest.round == 0 or @informed.has(other) }
     invariant if @rank < @size {
       every message in outgoing { settled.may_send(message) }
     }
 
     @inform(child, edit outgoing)
+    @neighbors.informed_count += 1
   }
 
   outgoing
@@ -293,4 +313,5 @@ fn Node.finish(edit self, take decision: Frozen<Decision>) {
   @failed.clear()
   @heard.clear()
   @reported_to = none
+  @neighbors.begin_round()
 }
