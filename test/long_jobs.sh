@@ -31,7 +31,12 @@ crashes() { seq -f '--crash %g:60' "$@"; }
 for retries in "" "--retries 1"; do
   expect_as_quick "low ranks die" "-n 1024 --steps 600 $retries" \
     "$(crashes 1 512)" "$(crashes 512 1023)"
+  expect_as_quick "every rank fails a check" "-n 4000 --steps 150 $retries" \
+    "$(seq -f '--fail %g:1:mass' 0 3999)" "--fail 0:1:mass"
 done
+
+expect_as_quick "one rank fails in every step" "-n 128 --steps 5000" \
+  "$(seq -f '--fail 17:%g:mass' 1 5000)" ""
 
 # Sets `drawn` to a number below the given one. The numbers are the same on every machine.
 draw() {
