@@ -60,4 +60,22 @@ for options in "" "--retries 1" "$lockstep" "$lockstep --retries 1"; do
   done
 done
 
+# Prints 4,000 failures, drawn from the given numbers of ranks, steps and names, with a given ending.
+failures() {
+  for _ in $(seq 4000); do
+    draw "$1" && rank=$drawn
+    draw "$2" && step=$((1 + drawn))
+    draw "$3" && echo "--fail $rank:$step:check$drawn$4"
+  done
+}
+
+# A vote pays for no failure of another rank or another step, however they're spread. With retries
+# they name a try that never comes, so that both runs make the same tries.
+for spread in "1 30000 1" "4 30000 1" "4 1 4000" "1 1 4000"; do
+  expect_as_quick "failures by ranks, steps and names: $spread" "-n 4 --steps 99999" \
+    "$(failures $spread '')" ""
+  expect_as_quick "failures by ranks, steps and names: $spread" "-n 4 --steps 99999 --retries 1" \
+    "$(failures $spread :2-9)" ""
+done
+
 exit $failed
