@@ -37,6 +37,7 @@ done
 
 expect_as_quick "one rank fails in every step" "-n 128 --steps 5000" \
   "$(seq -f '--fail 17:%g:mass' 1 5000)" ""
+expect_as_quick "a high rank dies" "-n 40000 --steps 20" "--crash 39999:60" "--crash 5:60"
 
 # Sets `drawn` to a number below the given one. The numbers are the same on every machine.
 draw() {
