@@ -79,4 +79,13 @@ for spread in "1 30000 1" "4 30000 1" "4 1 4000" "1 1 4000"; do
     "$(failures $spread :2-9)" ""
 done
 
+# Once everyone knows of some deaths, a large job runs as if there had been none. Each draw has a
+# rank from each quarter, and the root dies too, so processes learn of them in different orders.
+for retries in "" "--retries 1"; do
+  victims=0
+  for quarter in 0 1 2 3; do draw 10000 && victims="$victims $((10000 * quarter + drawn))"; done
+  expect_as_quick "ranks $victims of a large job die" "-n 40000 --steps 20 $retries" \
+    "$(printf ' --crash %s:60' $victims)" ""
+done
+
 exit $failed
