@@ -11,13 +11,17 @@ import ./tree { Rank, are_linked, is_lowest, is_under, leads }
 // The flags of a vote: the names of the checks that failed.
 pub type Checks = Set<Text>
 
+// The ranks of the dead. In a large job it's slow to copy or search, so processes share one copy
+// once they know the same. `==` on two holders of one copy doesn't look inside it.
+pub type Deaths = Frozen<BitSet>
+
 // What a round came to. A round is one whole vote. They count from 1 through the whole job, and
 // every process starts with an empty round 0.
 pub data Decision {
   round: Size,
   attempt: Try,  // The try that the round was.
   failed: Checks,
-  casualties: BitSet,  // Includes those of earlier rounds.
+  casualties: Deaths,  // Includes those of earlier rounds.
 
   // Whether time was up when the root decided. Processes return at different ticks, so if each read
   // the clock for itself, some would begin another try and wait forever for those that had stopped.
@@ -35,7 +39,7 @@ pub spec fn Decision.is_kept_after(self, previous: Decision) -> Bool {
 pub data Message {
   sender: Rank,
   recipient: Rank,
-  dead: BitSet,
+  dead: Deaths,
   latest: Frozen<Decision>,
   next: Try,  // The round after `latest`, as the sender counts it. The recipient counts for itself.
   // In a report to a parent, the whole subtree's flags for the round after `latest`.
@@ -46,7 +50,7 @@ pub type Node {
   pub readonly rank: Rank,
   pub readonly size: Size,
   pub readonly policy: Policy,
-  pub readonly dead: BitSet = BitSet.new(),
+  pub readonly dead: Deaths,
   neighbors: Neighbors,
 
   // One decision is enough. Every survivor voted in its round, and so had finished the one before.
@@ -174,12 +178,14 @@ pub spec fn Node.has_received_since(self, before: Node, message: Message) -> Boo
 }
 
 pub fn Node.new(rank: Rank, size: Size, policy: Policy) -> Node {
-  start = Decision { round: 0, attempt: Try { step: 0 }, failed: Set(), casualties: BitSet.new() }
+  dead = Frozen.of(BitSet.new())
+  start = Decision { round: 0, attempt: Try { step: 0 }, failed: Set(), casualties: dead }
   Node {
     rank,
     size,
     policy,
-    neighbors: Neighbors(rank, size, BitSet.new()),
+    dead,
+    neighbors: Neighbors(rank, size, dead),
     latest: Frozen.of(start),
   }
 }
@@ -198,7 +204,8 @@ pub fn Node.vote(edit self, failed: Checks) {
 
 // Takes in a crash notice.
 pub fn Node.notice(edit self, casualty: Rank) {
-  if @dead.add(casualty) { @neighbors.mend(@rank, @size, @dead) }
+  _ = @dead.edit_value(dead => dead.add(casualty))
+  @neighbors.mend(@rank, @size, @dead)
 }
 
 pub fn Node.receive(edit self, message: Message) {
@@ -213,8 +220,10 @@ pub fn Node.receive(edit self, message: Message) {
   // the dead now, a replacement root could make another.
   if @dead.has(message.sender) { return }
 
-  if not @dead.has_all(message.dead) {
-    @dead.add_all(message.dead)
+  if @dead == message.dead {
+    @dead = message.dead  // Sharing the sender's copy makes the next comparison quick.
+  } else if not @dead.has_all(message.dead) {
+    @dead.edit_value(dead => dead.add_all(message.dead))
     @neighbors.mend(@rank, @size, @dead)
   }
 
@@ -303,9 +312,10 @@ fn Node.finish(edit self, take decision: Frozen<Decision>) {
   proved require decision.round > @latest.round
   claim @has_counted_since(old self)
 
-  // Comparing the lists is slow in a large job, and only matters if steps are redone.
-  has_new_casualty =
-    @policy.retries is not none and not @latest.casualties.has_all(decision.casualties)
+  // Searching the lists is slow in a large job, and only matters if steps are redone.
+  has_new_casualty = @policy.retries is not none
+    and @latest.casualties != decision.casualties
+    and not @latest.casualties.has_all(decision.casualties)
   @next = @policy.after(@next, not decision.failed.is_empty(), has_new_casualty)
   @latest = decision
   @informed.clear()

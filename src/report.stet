@@ -74,7 +74,7 @@ fn verdict(decisions: [Frozen<Decision>], index: Size) -> Text {
   claim (result == "keep") == is_kept(decisions, index)
 
   decision = decisions[index]
-  earlier = if index == 0 { BitSet.new() } else { decisions[index - 1].casualties }
+  earlier = if index == 0 { BitSet.new() } else { decisions[index - 1].casualties.value }
   failed = decision.failed.size
   lost = without(decision.casualties, earlier).list().size
   var reasons = List<Text>()

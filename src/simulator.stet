@@ -76,6 +76,8 @@ pub fn run(plan: Plan, watch: fn(Tick, Happening)) -> Simulation {
       invariant identical(simulation.plan, plan) and simulation.forgets_nothing(events[index..])
       invariant simulation.job.is_time_up == simulation.has_reached_time_limit()
 
+      // With many crashes, most of the time goes in waiting for each notified process's memory.
+      if events.get(index + 8) is some(:notice(rank, _)) { simulation.job.nodes.prefetch(rank) }
       simulation.handle(event)
       for happening in simulation.news { watch(simulation.timeline.now, happening) }
       simulation.news.clear()
