@@ -790,3 +790,17 @@ test "high ranks and low ones die in a large job" with scenarios {
     }
   })
 }
+
+test "--help only promises to finish a try that a survivor has begun" with scenarios {
+  with_tool(() => {
+    // Rank 1 votes in step 2 and dies, and the survivor stops short of it.
+    options = "-n 3 --steps 2 --work 1 --latency 5 --notice-delay 1 --seed 3380 --random-crashes 2"
+    outcome = run_command("{options} --time-limit 7 --trace")
+    expect outcome.stdout.contains("tick 5: 1 votes in step 2\n")
+    expect outcome.exit_code == 4 and outcome.stdout.ends_with("out of time: resume at step 2\n")
+
+    help = run_command("--help").stdout.replace("\n", " ")
+    expect help.contains("A try that only the dead began may be dropped.")
+    expect not help.contains("always finished")
+  })
+}
