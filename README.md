@@ -69,8 +69,8 @@ discarded ones. A random crash belongs to a step, so it doesn't happen if nobody
 
 ## Stopping at a time limit
 With `--time-limit TICK`, time is up from the start of that tick. The job finishes the try that's
-under way, and begins no other. The first try is always made. If the job had another try to make,
-the last line names that try's step, and the exit code is 4.
+under way, unless only the dead began it, and begins no other. The first try is always made. If the
+job had another try to make, the last line names that try's step, and the exit code is 4.
 
     $ tmp/main -n 4096 --steps 20 --retries 2 --fail 9:2:cfl --time-limit 300
     step 1 try 1: keep

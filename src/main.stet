@@ -12,8 +12,9 @@ import ./story
 // With --retries, a try that's only discarded for new casualties is redone for free. If a check
 // fails and its step has no retry left, the survivors give up, and the exit code is 3.
 // TRIES needs --retries. It's one try, a range or every try, as in 2, 1-3 or all.
-// With --time-limit, the first try is always made, and one that's under way is always finished. If
-// another was due, the last line names the step to resume at, and the exit code is 4.
+// With --time-limit, the first try is always made, and a survivor finishes each try that it begins.
+// A try that only the dead began may be dropped. If the survivors had another try to make, the
+// last line names the step to resume at, and the exit code is 4.
 data Options {
   processes: Positive = 4096,    // how many processes start
   steps: Positive = 3,           // how many time steps they vote on
