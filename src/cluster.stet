@@ -564,7 +564,9 @@ fn failed_checks(index: FailureIndex, rank: Rank, attempt: Try) -> Checks {
 
   var failed = Set<Text>()
   own = index.get((rank, attempt.step)) else return failed
-  for failure in own {
+  for done, failure in own {
+    invariant are_failed_by(failed, own[..done], rank, attempt)
+
     if failure.rank == rank and failure.is_in(attempt) { failed.add(failure.check) }
   }
 
@@ -680,6 +682,7 @@ fn Cluster.act(edit self, rank: Rank) -> List<MessageId> {
     returning_keeps_order(earlier[rank], @nodes[rank], earlier_returned, @returned[rank])
   }
 
+  prove keeps_casualties(@returned[rank])
   proof acting_keeps_holds(earlier, @nodes, @in_flight, @crashed, rank)
   @chosen = proof_only(if @nodes[rank].latest.round > finished { @returned[rank] } else { @chosen })
   var sent = List<MessageId>()

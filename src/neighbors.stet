@@ -42,6 +42,11 @@ pub fn Neighbors.begin_round(edit self) {
 
 // Returns true if every child is in `heard`, which only grows during a round.
 pub fn Neighbors.have_all_reported(edit self, heard: Set<Rank>) -> Bool {
+  proved require @heard_count <= @children.size
+  proved require every at in 0..@heard_count { heard.has(@children[at]) }
+  claim result == every child in @children { heard.has(child) }
+  claim @heard_count <= @children.size and every at in 0..@heard_count { heard.has(@children[at]) }
+
   while @heard_count < @children.size and heard.has(@children[@heard_count]) { @heard_count += 1 }
   @heard_count == @children.size
 }

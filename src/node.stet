@@ -220,13 +220,7 @@ pub fn Node.receive(edit self, message: Message) {
   // the dead now, a replacement root could make another.
   if @dead.has(message.sender) { return }
 
-  if @dead == message.dead {
-    @dead = message.dead  // Sharing the sender's copy makes the next comparison quick.
-  } else if not @dead.has_all(message.dead) {
-    @dead.edit_value(dead => dead.add_all(message.dead))
-    @neighbors.mend(@rank, @size, @dead)
-  }
-
+  if merge(edit @dead, message.dead) { @neighbors.mend(@rank, @size, @dead) }
   if message.latest.round > @latest.round { @finish(message.latest) }
   proof sends_stay_used(old self, self)
 
@@ -240,6 +234,21 @@ pub fn Node.receive(edit self, message: Message) {
   }
 
   proof sends_stay_used(old self, self)
+}
+
+// Adds the deaths in `news` to those that are `known`, and returns true if any was new.
+fn merge(edit known: Deaths, news: Deaths) -> Bool {
+  claim every rank: Int { known.has(rank) == ((old known).has(rank) or news.has(rank)) }
+  claim result or every rank: Int { known.has(rank) == (old known).has(rank) }
+
+  if known == news {
+    known = news  // Sharing one copy makes the next comparison quick.
+    return false
+  }
+
+  if known.has_all(news) { return false }
+  known.edit_value(dead => dead.add_all(news))
+  true
 }
 
 // Decides or reports if the votes are in, and passes `latest` to each neighbor that may lack it.
