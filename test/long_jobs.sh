@@ -49,19 +49,20 @@ draw() {
 lockstep="--work 1 --latency 1 --notice-delay 1"
 
 # Whichever ranks die, and however lopsided that leaves the tree, a step costs what it would if as
-# many had died from the top. Each draw is a block of low ranks, and then some more anywhere.
+# many had died from the top. Each draw is a block of low ranks, and some more above it. The block
+# dies from its top, or in lockstep the orphans would send far more, to root after root.
 seed=1
 for options in "" "--retries 1" "$lockstep" "$lockstep --retries 1"; do
   for lowest in 0 1; do
     draw 700 && last=$((300 + drawn))
     draw 40 && others=$drawn
     expect_as_quick "ranks $lowest-$last and $others others die" "-n 2048 --steps 300 $options" \
-      "$(crashes $lowest $last; crashes $((last + 1)) 25 $((last + 25 * others)))" \
+      "$(crashes $((last + 1)) 25 $((last + 25 * others)); crashes $last -1 $lowest)" \
       "$(crashes $((2047 - (last - lowest) - others)) 2047)"
   done
 done
 
-# Prints 4,000 failures, drawn from the given numbers of ranks, steps and names, with a given ending.
+# Prints 4,000 failures. Takes how many ranks, steps and names to draw from, and a suffix for each.
 failures() {
   for _ in $(seq 4000); do
     draw "$1" && rank=$drawn
