@@ -24,7 +24,7 @@ Here rank 17 fails a check in step 1. During step 2 the root dies, and so does i
 
 Message depth is the longest chain of messages that led a process to return from the vote.
 
-    tmp/main -n 10000 --steps 10 --random-crashes 1000    # takes about 4 s and 40 MB
+    tmp/main -n 10000 --steps 10 --random-crashes 1000    # takes about 2 s and 50 MB
     tmp/main -n 7 --steps 1 --crash 0:60 --trace          # shows each vote, notice and message
     tmp/main --help                                       # lists the delays and the seed too
 
@@ -33,11 +33,17 @@ line, 3 if the survivors gave up, and 4 if they ran out of time. However the job
 its standard output can't be written it says so and exits with 101 (or quietly with 141, for a
 closed pipe). If memory runs out it exits with 102, unless the system kills it first.
 
-Each process keeps a bit for every rank once some have died, so 100,000 processes can need 3 GB.
-Every crash is told to every process, so time and memory also grow with processes times crashes.
-A run is slower still if root after root dies while the orphans report to each in turn, since a
-root goes over all its children for every message. With 4,096 processes that can take a minute.
-Each try's result is held until the run ends: 5,000 tries of 4,096 processes take 20 s and 600 MB.
+A try takes about as long whichever ranks died before it, and whichever checks fail in other steps.
+Each try's result is held until the run ends: 5,000 tries of 4,096 processes take 20 s and 600 MB,
+and 100 tries of 100,000 take 30 s and 270 MB. A step that's redone costs a whole try each time.
+
+- While news of a crash spreads, each process keeps its own bit for every rank up to the highest
+  casualty. So 100,000 processes need 1.3 GB if rank 99,999 dies, and can need 3 GB if more do.
+- Every crash is told to every process, so time and memory also grow with processes times crashes.
+- A run is slower still if root after root dies while the orphans report to each in turn. With
+  4,096 processes that can take 10 s.
+- A vote goes over every `--fail` for its own rank and step. Naming 50,000 tries of one step one by
+  one, and not as a range, takes 7 s.
 
 ## Redoing a discarded step
 By default the survivors discard a step and carry on. With `--retries N` they do it again, and each
@@ -130,10 +136,13 @@ These two also need every message between living processes to arrive.
   message is due. So when a run ends, the survivors have all stopped, and without `--retries` they
   have returned from every step unless time ran out.
 
-The proofs stop at what the processes return, their next move, each try's verdict and the step to
-resume at. They don't show that the simulator's own loop ends, that nothing panics, or that memory
-suffices. The claims are in src/cluster.stet, src/report.stet (the verdict) and src/simulator.stet
-(the clock and the simulator).
+One more is about the command. If it printed anything, it exits with 101 unless the system has said,
+after the last print, that all of its standard output was written.
+
+Otherwise the proofs stop at what the processes return, their next move, each try's verdict and the
+step to resume at. They don't show that the simulator's own loop ends, that nothing panics, or that
+memory suffices. The claims are in src/cluster.stet, src/report.stet (the verdict),
+src/simulator.stet (the clock and the simulator) and src/main.stet (lost output).
 
 ## What's checked on every run
 A process only votes once in a try, only while it's alive, and never after it has stopped. A crash
@@ -141,7 +150,7 @@ notice only names a process that has crashed. The command panics if any of these
 
 ## What's only tested
 - **That a run ends without a panic,** on generated plans of up to 100 processes, and in the built
-  command on up to 10,000.
+  command on up to 40,000.
 - **The network.** Votes, messages and notices each take from one tick to their own option's limit.
   Half of a dead sender's reports and decisions are lost. The crashes are those that were asked for,
   and random ones fall evenly on the ranks and the steps, and wait for their step to begin. Events
@@ -153,6 +162,10 @@ notice only names a process that has crashed. The command panics if any of these
   compared with what happened in generated runs. The trace's events are replayed, with the try that
   each names, and its wording has examples. No list of failed checks reads like a different one.
 - **Reading the options, which tries a `--fail` covers, and the exit code,** by examples.
+- **The message for lost output, and 141 for a closed pipe,** by running the built command on a full
+  disk, with standard output closed, and into a closed pipe.
+- **Speed,** by timing pairs of long jobs in the built command. One whose crashes or failed checks
+  fall awkwardly may take at most twice as long as one that sends as many messages.
 - **That unused retries cost nothing,** by running the built command with 4,294,967,295 of them.
 
 The tests also try NOTES.md's rules 1 to 6 and 8 in every order of events for 3 processes over three
@@ -163,7 +176,7 @@ time up at every possible moment, they try every order for 3 processes, and for 
 ## The code
 | In src/ | What's there |
 |-|-|
-| tree.stet, node.stet, retry.stet | The rules that one process follows |
+| tree.stet, neighbors.stet, node.stet, retry.stet | The rules that one process follows |
 | cluster.stet | All the processes and their messages, with no notion of ticks |
 | proofs/ | Why the claims hold. Start with agreement.stet, then tries.stet and progress.stet |
 | simulator.stet, timeline.stet, depth.stet | The simulated network |
