@@ -168,7 +168,7 @@ notice only names a process that has crashed. The command panics if any of these
   fall awkwardly may take at most twice as long as one that sends as many messages.
 - **That unused retries cost nothing,** by running the built command with 4,294,967,295 of them.
 
-The tests also try NOTES.md's rules 1 to 6 and 8 in every order of events for 3 processes over three
+The tests also try NOTES.md's rules 1 to 6 in every order of events for 3 processes over three
 steps, 4 over two steps, and 5 over one step with up to two crashes. With retries they do so over
 two steps, for 3 processes, and for 4 with up to two crashes. They try random orders for more. With
 time up at every possible moment, they try every order for 3 processes, and for 4 with one crash.

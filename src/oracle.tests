@@ -50,7 +50,7 @@ fn voted_in(job: Cluster, policy: Policy, rank: Size, index: Size, move: Move) -
   job.votes_cast[rank] > index and move_after(job.returned[rank][..index], policy) == move
 }
 
-// Rules 1 to 4, 6 and 8, and that nobody stops for time too soon. These hold at every moment.
+// Rules 1 to 4 and 6, and that nobody stops for time too soon. These hold at every moment.
 pub fn expect_safe(job: Cluster, policy: Policy, failures: [Failure]) {
   living = job.survivors()
   furthest = living.max_by(rank => job.returned[rank].size) else return
@@ -84,7 +84,7 @@ pub fn expect_safe(job: Cluster, policy: Policy, failures: [Failure]) {
   }
 }
 
-// Rules 5 and 8, which hold once nothing more has to happen.
+// Rules 1, 5 and 6, as they stand once nothing more has to happen.
 pub fn expect_finished(job: Cluster, policy: Policy) {
   living = job.survivors()
   for rank in living {

@@ -74,7 +74,7 @@ fn trace_before(plan: Plan, end: Tick) -> List<Text> {
   lines
 }
 
-// Rules 9 and 10, judged by the ticks at which things happened.
+// Rules 5 and 8, judged by the ticks at which things happened.
 fn expect_timely(plan: Plan) {
   limit = plan.time_limit else panic("the plan has no limit")
   expect trace_before(plan, limit) == trace_before(Plan { ..plan, time_limit: none }, limit)
