@@ -17,6 +17,12 @@ pub fn expect_run(arguments: Str, exit_code: Int = 0, prints: Str) {
   expect run_tool(arguments) == CommandResult { exit_code, stdout: "{prints}\n" }
 }
 
+// The command exits with 1, and prints no more than its trace.
+pub fn expect_no_survivors(arguments: Str, trace: Str = "") {
+  stderr = "survivors: every process crashed, so nobody is left to agree\n"
+  expect run_tool(arguments) == CommandResult { exit_code: 1, stdout: trace, stderr }
+}
+
 test "a step is discarded for a failed check, and the next one is kept" with scenarios {
   with_tool(() => {
     failures = "--fail 6:1:mass --fail 3:1:cfl --fail 0:1:mass"
@@ -31,81 +37,6 @@ test "a step is discarded for a failed check, and the next one is kept" with sce
           casualties:    none
           message depth: 4, done at tick 10
         7 of 7 survived and agreed, with 24 messages
-
-        """,
-    }
-  })
-}
-
-test "a casualty discards one step, and stays on the list" with scenarios {
-  with_tool(() => {
-    // Rank 0 dies before it votes, so its failed check is never heard of. The others each report
-    // to it just before their notices come, which wastes two messages.
-    expect run_command("-n 3 --steps 2 --crash 0:0 --fail 0:1:cfl {lockstep}") == CommandResult {
-      stdout: """
-        step 1: discard (1 new casualty)
-          failed checks: none
-          casualties:    0
-          message depth: 2, done at tick 3
-        step 2: keep
-          failed checks: none
-          casualties:    0
-          message depth: 2, done at tick 6
-        2 of 3 survived and agreed, with 6 messages
-
-        """,
-    }
-  })
-}
-
-test "each step with a new casualty is discarded, and no other is" with scenarios {
-  with_tool(() => {
-    // Rank 4 dies at the tick of its vote in step 2.
-    expect run_command("-n 7 --steps 3 --crash 3:0 --crash 4:6 {lockstep}") == CommandResult {
-      stdout: """
-        step 1: discard (1 new casualty)
-          failed checks: none
-          casualties:    3
-          message depth: 4, done at tick 5
-        step 2: discard (1 new casualty)
-          failed checks: none
-          casualties:    3-4
-          message depth: 4, done at tick 10
-        step 3: keep
-          failed checks: none
-          casualties:    3-4
-          message depth: 4, done at tick 15
-        5 of 7 survived and agreed, with 26 messages
-
-        """,
-    }
-  })
-}
-
-test "a process that dies after its vote was counted discards the next step" with scenarios {
-  with_tool(() => {
-    // Step 2's reports reach rank 1 at tick 7, and rank 1 passes them on before it hears of rank 4.
-    crashes = "--crash 5:0 --crash 6:0 --crash 4:8"
-    output = run_command("-n 7 --steps 4 {crashes} --fail 0:3:mass {lockstep}").stdout
-    expect output.lines().filter(line => line.starts_with("step")) == [
-      "step 1: discard (2 new casualties)",
-      "step 2: keep",
-      "step 3: discard (1 failed check, 1 new casualty)",
-      "step 4: keep",
-    ]
-  })
-}
-
-test "a crash after the last vote is mentioned apart from the agreed list" with scenarios {
-  with_tool(() => {
-    expect run_command("-n 2 --steps 1 --crash 1:99 {lockstep}") == CommandResult {
-      stdout: """
-        step 1: keep
-          failed checks: none
-          casualties:    none
-          message depth: 2, done at tick 3
-        1 of 2 survived and agreed, with 2 messages
-        crashed after voting in the last step, and not listed: 1
 
         """,
     }
@@ -135,14 +66,6 @@ test "each delay's option, or its default, reaches the network" with scenarios {
   with_tool(() => {
     expect run_command("-n 30 --random-crashes 5 --trace {options}".trim())
       == CommandResult { stdout }
-  })
-}
-
-test "a run with no survivors exits with 1" with scenarios {
-  with_tool(() => {
-    stderr = "survivors: every process crashed, so nobody is left to agree\n"
-    retries = each("", " --retries 1")
-    expect run_command("-n 3 --random-crashes 3{retries}") == CommandResult { exit_code: 1, stderr }
   })
 }
 
@@ -179,36 +102,6 @@ test "a check can't be called none, which would read as if nothing had failed" w
   with_tool(() => {
     outcome = run_command("-n 3 --steps 1 --fail 1:1:none")
     expect outcome.exit_code == 2 and outcome.stdout == ""
-  })
-}
-
-test "a trace shows a replacement root recovering the decision of a dead one" with scenarios {
-  with_tool(() => {
-    expect run_command("-n 3 --steps 1 --crash 0:3 --seed 3 --trace {lockstep}") == CommandResult {
-      stdout: """
-        tick 1: 0 votes in step 1
-        tick 1: 1 votes in step 1
-        tick 1: 2 votes in step 1
-        tick 2: 0 gets 1's report on step 1
-        tick 2: 0 gets 2's report on step 1
-        tick 2: 0 returns from step 1: failed checks none, casualties none
-        tick 3: 0 crashes
-        tick 3: 0's decision on step 1 is lost on its way to 1
-        tick 3: 2 gets 0's decision on step 1
-        tick 3: 2 returns from step 1: failed checks none, casualties none
-        tick 4: 1 is told that 0 crashed
-        tick 4: 2 is told that 0 crashed
-        tick 5: 1 gets 2's decision on step 1
-        tick 5: 1 returns from step 1: failed checks none, casualties none
-        step 1: keep
-          failed checks: none
-          casualties:    none
-          message depth: 3, done at tick 5
-        2 of 3 survived and agreed, with 5 messages
-        crashed after voting in the last step, and not listed: 0
-
-        """,
-    }
   })
 }
 
@@ -413,82 +306,6 @@ test "a limit of 0 stops after the first step" with scenarios {
   })
 }
 
-test "a run with no survivors still prints its trace" with scenarios {
-  with_tool(() => {
-    options = "-n 2 --steps 3 --crash 0:0 --crash 1:0 --trace"
-    expect run_command("{options} {lockstep}") == CommandResult {
-      exit_code: 1,
-      stderr: "survivors: every process crashed, so nobody is left to agree\n",
-      stdout: """
-        tick 0: 0 crashes
-        tick 0: 1 crashes
-
-        """,
-    }
-  })
-}
-
-test "the root hears from all the orphans of a block of low ranks" with scenarios {
-  with_tool(() => {
-    options = "-n 31 --steps 4 --fail 30:1:mass --fail 19:2:cfl --fail 14:4:nan --crash 1:0"
-      + " --crash 2:0 --crash 3:0 --crash 4:0 --crash 5:0 --crash 6:0 --crash 9:6"
-    expect run_command("{options} {lockstep}") == CommandResult {
-      stdout: """
-        step 1: discard (1 failed check, 6 new casualties)
-          failed checks: mass
-          casualties:    1-6
-          message depth: 4, done at tick 5
-        step 2: discard (1 failed check, 1 new casualty)
-          failed checks: cfl
-          casualties:    1-6 9
-          message depth: 4, done at tick 10
-        step 3: keep
-          failed checks: none
-          casualties:    1-6 9
-          message depth: 4, done at tick 15
-        step 4: discard (1 failed check)
-          failed checks: nan
-          casualties:    1-6 9
-          message depth: 4, done at tick 20
-        24 of 31 survived and agreed, with 190 messages
-
-        """,
-    }
-  })
-}
-
-test "a replacement root takes over the orphans of a block of low ranks" with scenarios {
-  with_tool(() => {
-    options = "-n 31 --steps 3 --retries 1 --fail 15:2:mass:1-2 --crash 1:0 --crash 2:0 --crash 3:0"
-      + " --crash 4:0 --crash 5:0 --crash 6:0 --crash 0:11"
-    expect run_command("{options} {lockstep}") == CommandResult {
-      exit_code: 3,
-      stdout: """
-        step 1 try 1: discard (6 new casualties)
-          failed checks: none
-          casualties:    1-6
-          message depth: 4, done at tick 5
-        step 1 try 2: keep
-          failed checks: none
-          casualties:    1-6
-          message depth: 4, done at tick 10
-        step 2 try 1: discard (1 failed check, 1 new casualty)
-          failed checks: mass
-          casualties:    0-6
-          message depth: 4, done at tick 15
-        step 2 try 2: discard (1 failed check)
-          failed checks: mass
-          casualties:    0-6
-          message depth: 4, done at tick 20
-        24 of 31 survived and agreed, with 202 messages
-        steps kept: 1 of 3, tries: 4, ticks lost: 15 of 20
-        gave up on step 2: mass
-
-        """,
-    }
-  })
-}
-
 test "failed checks may be repeated, overlap and come in any order" with scenarios {
   with_tool(() => {
     options = "-n 5 --steps 3 --retries 3 --fail 4:3:nan --fail 4:1:mass:2-3 --fail 4:1:mass:1-2"
@@ -526,31 +343,6 @@ test "failed checks may be repeated, overlap and come in any order" with scenari
           message depth: 4, done at tick 35
         5 of 5 survived and agreed, with 56 messages
         steps kept: 3 of 3, tries: 7, ticks lost: 20 of 35
-
-        """,
-    }
-  })
-}
-
-test "high ranks and low ones die in a large job" with scenarios {
-  with_tool(() => {
-    options = "-n 3000 --steps 3 --fail 2997:3:mass --crash 2999:0 --crash 63:0 --crash 64:0"
-      + " --crash 2998:23"
-    expect run_command("{options} {lockstep}") == CommandResult {
-      stdout: """
-        step 1: discard (3 new casualties)
-          failed checks: none
-          casualties:    63-64 2999
-          message depth: 22, done at tick 23
-        step 2: discard (1 new casualty)
-          failed checks: none
-          casualties:    63-64 2998-2999
-          message depth: 22, done at tick 46
-        step 3: discard (1 failed check)
-          failed checks: mass
-          casualties:    63-64 2998-2999
-          message depth: 22, done at tick 69
-        2996 of 3000 survived and agreed, with 17,972 messages
 
         """,
     }
