@@ -56,3 +56,15 @@ test "failed checks may be repeated, overlap and come in any order" {
     steps kept: 3 of 3, tries: 7, ticks lost: 20 of 35
     """)
 }
+
+test "failed checks are listed in byte order, whatever their names look like" {
+  failures =
+    "--fail 3:1:mass --fail 1:1:None --fail 2:1:_x --fail 0:1:10 --fail 3:1:9" + " --fail 2:1:all"
+  expect_run("-n 4 --steps 1 {failures} {lockstep}", prints: """
+    step 1: discard (6 failed checks)
+      failed checks: 10 9 None _x all mass
+      casualties:    none
+      message depth: 4, done at tick 5
+    4 of 4 survived and agreed, with 6 messages
+    """)
+}

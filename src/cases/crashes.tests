@@ -51,6 +51,29 @@ test "a process that dies after its vote was counted discards the next step" {
   ]
 }
 
+test "a rank that's named twice dies at the earlier tick" {
+  options = "-n 7 --steps 4 --crash 4:30 --crash 5:0 --crash 6:0 --crash 4:8 --fail 0:3:mass"
+  expect_run("{options} {lockstep}", prints: """
+    step 1: discard (2 new casualties)
+      failed checks: none
+      casualties:    5-6
+      message depth: 4, done at tick 5
+    step 2: keep
+      failed checks: none
+      casualties:    5-6
+      message depth: 4, done at tick 10
+    step 3: discard (1 failed check, 1 new casualty)
+      failed checks: mass
+      casualties:    4-6
+      message depth: 4, done at tick 15
+    step 4: keep
+      failed checks: none
+      casualties:    4-6
+      message depth: 4, done at tick 20
+    4 of 7 survived and agreed, with 27 messages
+    """)
+}
+
 test "a crash after the last vote is mentioned apart from the agreed list" {
   expect_run("-n 2 --steps 1 --crash 1:99 {lockstep}", prints: """
     step 1: keep
@@ -84,6 +107,39 @@ test "a trace shows a replacement root recovering the decision of a dead one" {
       message depth: 3, done at tick 5
     2 of 3 survived and agreed, with 5 messages
     crashed after voting in the last step, and not listed: 0
+    """)
+}
+
+test "a trace shows a dead process's report being ignored, lost or undeliverable" {
+  options = "-n 5 --steps 1 --fail 4:1:cfl --random-crashes 3 --work 2 --latency 4 --notice-delay 2"
+  expect_run("{options} --seed 2626 --trace", prints: """
+    tick 1: 1 votes in step 1
+    tick 2: 0 votes in step 1
+    tick 2: 0 crashes
+    tick 2: 2 votes in step 1
+    tick 2: 3 votes in step 1
+    tick 2: 4 votes in step 1
+    tick 3: 4 crashes
+    tick 3: 2 is told that 0 crashed
+    tick 4: 1 is told that 0 crashed
+    tick 4: 3 is told that 0 crashed
+    tick 4: 1 is told that 4 crashed
+    tick 4: 3 is told that 4 crashed
+    tick 5: 2 crashes
+    tick 5: 2's report on step 1 finds 0 dead
+    tick 5: 1 ignores 4's report on step 1, knowing of the crash
+    tick 5: 2's report on step 1 is lost on its way to 1
+    tick 6: 1 gets 3's report on step 1
+    tick 7: 1 is told that 2 crashed
+    tick 7: 1 returns from step 1: failed checks none, casualties 0 2 4
+    tick 7: 3 is told that 2 crashed
+    tick 8: 3 gets 1's decision on step 1
+    tick 8: 3 returns from step 1: failed checks none, casualties 0 2 4
+    step 1: discard (3 new casualties)
+      failed checks: none
+      casualties:    0 2 4
+      message depth: 2, done at tick 8
+    2 of 5 survived and agreed, with 5 messages
     """)
 }
 

@@ -49,12 +49,17 @@ test "a bad command line exits with 2" {
     ("-n 3 --steps 1 --fail 1:1:none", bad_failure),  // It would read as if nothing had failed.
     ("-n 3 --retries 1 --fail 1:1:mass:3-2", bad_failure),
     ("--fail 1:1:mass:1", "--fail can only name tries with --retries"),
+    ("-n 3 --fail 1:1:mass:1", "--fail can only name tries with --retries"),
     ("--fail 1:1:mass:all", "--fail can only name tries with --retries"),
     ("-n 4 --crash 4:0", "rank 4 can't crash, since the ranks are 0 to 3"),
     ("-n 4 --fail 4:1:cfl", "rank 4 can't fail a check, since the ranks are 0 to 3"),
     ("--fail 0:0:cfl", "no check can fail in step 0, since the steps are 1 to 3"),
     ("--fail 0:4:cfl", "no check can fail in step 4, since the steps are 1 to 3"),
     ("-n 4 --crash 0:9 --random-crashes 4", "4 can't crash at random, since only 3 may be chosen"),
+    (
+      "-n 4 --crash 0:9 --crash 0:20 --random-crashes 4",
+      "4 can't crash at random, since only 3 may be chosen",
+    ),
   )
 
   stderr = "survivors: {message} (see --help)\n"

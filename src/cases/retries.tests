@@ -129,6 +129,54 @@ test "a check that always fails stops mattering once its process dies" {
     """)
 }
 
+test "a step is redone as often as random crashes call for" {
+  options = "-n 200 --steps 4 --retries 1 --random-crashes 12 --crash 0:70 --fail 199:3:mass"
+  expect_run("{options} --seed 11", prints: """
+    step 1 try 1: discard (5 new casualties)
+      failed checks: none
+      casualties:    0 19 21 65 105
+      message depth: 14, done at tick 204
+    step 1 try 2: discard (1 new casualty)
+      failed checks: none
+      casualties:    0 19 21 65 105 129
+      message depth: 14, done at tick 328
+    step 1 try 3: keep
+      failed checks: none
+      casualties:    0 19 21 65 105 129
+      message depth: 14, done at tick 450
+    step 2 try 1: discard (1 new casualty)
+      failed checks: none
+      casualties:    0 19 21 51 65 105 129
+      message depth: 14, done at tick 580
+    step 2 try 2: discard (1 new casualty)
+      failed checks: none
+      casualties:    0 19 21-22 51 65 105 129
+      message depth: 14, done at tick 709
+    step 2 try 3: keep
+      failed checks: none
+      casualties:    0 19 21-22 51 65 105 129
+      message depth: 14, done at tick 854
+    step 3 try 1: discard (1 failed check, 1 new casualty)
+      failed checks: mass
+      casualties:    0 19 21-22 51 53 65 105 129
+      message depth: 14, done at tick 984
+    step 3 try 2: keep
+      failed checks: none
+      casualties:    0 19 21-22 51 53 65 105 129
+      message depth: 14, done at tick 1123
+    step 4 try 1: discard (4 new casualties)
+      failed checks: none
+      casualties:    0 19 21-22 45 51 53 65 75 90 105 129 199
+      message depth: 14, done at tick 1265
+    step 4 try 2: keep
+      failed checks: none
+      casualties:    0 19 21-22 45 51 53 65 75 90 105 129 199
+      message depth: 14, done at tick 1406
+    187 of 200 survived and agreed, with 3,835 messages
+    steps kept: 4 of 4, tries: 10, ticks lost: 859 of 1406
+    """)
+}
+
 test "a dying process that goes on to the next step leaves no flag in the redone one" {
   // Rank 2 alone hears that the root kept step 1. It fails a check in step 2, and dies.
   options = "-n 3 --steps 2 --retries 0 --fail 2:2:nan --crash 0:3 --crash 2:5 --seed 4"

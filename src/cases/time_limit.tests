@@ -41,6 +41,21 @@ test "time is up from the start of its tick, and the trace doesn't mention it" {
     """)
 }
 
+test "a try that the root began in time is made, though the leaves only hear after the limit" {
+  expect_run("-n 7 --steps 9 --time-limit 4 {lockstep}", exit_code: 4, prints: """
+    step 1: keep
+      failed checks: none
+      casualties:    none
+      message depth: 4, done at tick 5
+    step 2: keep
+      failed checks: none
+      casualties:    none
+      message depth: 4, done at tick 10
+    7 of 7 survived and agreed, with 24 messages
+    out of time: resume at step 3
+    """)
+}
+
 test "a limit of 0 stops after the first step" {
   options = "-n 3 --steps 3 --time-limit 0"
   expect_run("{options} {lockstep}", exit_code: 4, prints: """
@@ -141,13 +156,24 @@ test "a limit that's never reached changes nothing" {
     """)
 }
 
-test "--help only promises to finish a try that a survivor has begun" {
-  // Rank 1 votes in step 2 and dies, and the survivor stops short of it.
+test "the survivors may stop short of a try that only the dead began" {
+  // Rank 1 votes in step 2 and dies.
   options = "-n 3 --steps 2 --work 1 --latency 5 --notice-delay 1 --seed 3380 --random-crashes 2"
   outcome = run_tool("{options} --time-limit 7 --trace")
   expect outcome.stdout.contains("tick 5: 1 votes in step 2\n")
   expect outcome.exit_code == 4 and outcome.stdout.ends_with("out of time: resume at step 2\n")
 
+  expect_run("{options} --time-limit 7", exit_code: 4, prints: """
+    step 1: discard (2 new casualties)
+      failed checks: none
+      casualties:    0-1
+      message depth: 1, done at tick 7
+    1 of 3 survived and agreed, with 4 messages
+    out of time: resume at step 2
+    """)
+}
+
+test "--help only promises to finish a try that a survivor has begun" {
   help = run_tool("--help").stdout.replace("\n", " ")
   expect help.contains("A try that only the dead began may be dropped.")
   expect not help.contains("always finished")
