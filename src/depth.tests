@@ -1,6 +1,7 @@
 // Compares the meter with a slow search for the longest chain among all the messages of a run.
-import ./history { History, Record, Trip, random_plan, random_plan_with_retries }
+import ./history { History, Record, Trip }
 import ./plan { Plan }
+import ./random_plans { random_plan, random_plan_with_retries }
 import ./retry { Policy }
 
 // Its recipient was still in the round, and took in the round's decision or a report on it.

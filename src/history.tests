@@ -1,10 +1,9 @@
 // Records when everything happened in a run. The simulator doesn't say when a message is sent, so
 // this plays what it does say on a second cluster, and checks on the way that all of it is true.
-import random
 import ./cluster { Cluster, MessageId }
 import ./node { Message }
 import ./oracle { move_after }
-import ./plan { Count, Crash, Failure, Plan, Positive }
+import ./plan { Count, Plan }
 import ./simulator { Simulation }
 import ./story { Fate, Happening, Parcel }
 import ./timeline { Tick }
@@ -126,49 +125,4 @@ fn Replay.carry(edit self, parcel: Parcel, fate: Fate) {
 // When a process began a round, if it did.
 pub fn Record.beginning(self, rank: Rank, round: Size) -> Tick? {
   if round == 1 { 0 } else { @returns.get((rank, round - 1))?.tick }
-}
-
-pub fn random_plan(seed: u32) -> Plan {
-  var rng = random.new(seed)
-  size = rng.between(1, 100)
-  steps = rng.between(1, 4)
-  failures = List.filled_by(rng.below(8), index => {
-    Failure { rank: rng.below(size), step: rng.between(1, steps), check: "check{index}" }
-  })
-
-  crashes = List.filled_by(rng.below(min(size, 6)), rank => Crash { rank, tick: rng.below(300) })
-  Plan {
-    size,
-    steps,
-    seed,
-    work: rng.between(1, 40),
-    latency: rng.between(1, 20),
-    notice_delay: rng.between(1, 100),
-    failures,
-    crashes,
-    random_crashes: rng.below(size - crashes.size + 1),
-  }
-}
-
-pub fn random_plan_with_retries(seed: u32) -> Plan {
-  var rng = random.new(~seed), plan = random_plan(seed)
-  plan.retries = Count(rng.below(5))
-  for edit failure in plan.failures {
-    first = Positive(rng.between(1, 3))
-    failure.tries = match rng.below(8) {
-      0 => some(:all)
-      1 | 2 => none
-      else => some(:range(first, Positive(first + rng.below(3))))
-    }
-  }
-
-  plan
-}
-
-// Its limit falls anywhere from the start of the run to just past the last return.
-pub fn random_plan_with_time_limit(seed: u32) -> Plan {
-  var rng = random.new(Int(seed) + (1 << 32))
-  plan = if rng.chance(0.5) { random_plan(seed) } else { random_plan_with_retries(seed) }
-  end = simulator.run(plan, (_, _) => {}).costs.map((_, cost) => cost.end).max() else 0
-  Plan { ..plan, time_limit: Count(rng.between(0, Int(end) + 1)) }
 }

@@ -1,7 +1,8 @@
 // Compares the summary with one that's worked out from what happened in the run.
-import ./history { History, random_plan, random_plan_with_retries, random_plan_with_time_limit }
+import ./history { History }
 import ./oracle { fails_in, move_after }
 import ./plan { Count, Failure, Plan }
+import ./random_plans { random_plan, random_plan_with_retries, random_plan_with_time_limit }
 
 // Reads back a list such as "0 2-4".
 fn read_ranks(text: Str) -> List<Int> {

@@ -1,6 +1,7 @@
-import ./history { History, random_plan, random_plan_with_retries, random_plan_with_time_limit }
+import ./history { History }
 import ./oracle { expect_finished, expect_safe, move_after }
 import ./plan { Count, Crash, Failure }
+import ./random_plans { random_plan, random_plan_with_retries, random_plan_with_time_limit }
 
 fn run_checked(plan: Plan) -> Simulation {
   simulation = run(plan, (_, _) => {})
