@@ -20,8 +20,8 @@ test "votes, messages and notices each take from one tick to their own limit" {
   (work, latency, notice_delay) = each((3, 7, 12), (12, 3, 7), (7, 12, 3))
   plan = Plan { size: 60, steps: 3, work, latency, notice_delay, random_crashes: 10 }
   run = History.of(plan).record
-  votes = run.votes.map(((rank, step), tick) => {
-    tick - (run.beginning(rank, step) else panic("{rank} voted too early"))
+  votes = run.votes.map(((rank, round), tick) => {
+    tick - (run.beginning(rank, round) else panic("{rank} voted too early"))
   })
 
   expect distinct(votes) == one_to(work)
