@@ -1,6 +1,6 @@
 // Compares the summary with one that's worked out from what happened in the run.
-import ./history { History }
-import ./oracle { fails_in, move_after }
+import ./history { History, Record }
+import ./oracle { Move, fails_in, move_after }
 import ./plan { Count, Failure, Plan }
 import ./random_plans { random_plan, random_plan_with_retries, random_plan_with_time_limit }
 
@@ -22,93 +22,144 @@ fn after(line: Str, label: Str) -> Str {
 
 fn expected_verdict(checks: Int, casualties: Int) -> Text {
   failed = if checks == 1 { "1 failed check" } else { "{checks} failed checks" }
-  lost = if casualties == 1 { "1 new casualty" } else { "{casualties} new casualties" }
+  dead = if casualties == 1 { "1 new casualty" } else { "{casualties} new casualties" }
   match (checks, casualties) {
     (0, 0) => "keep"
     (_, 0) => "discard ({failed})"
-    (0, _) => "discard ({lost})"
-    else => "discard ({failed}, {lost})"
+    (0, _) => "discard ({dead})"
+    else => "discard ({failed}, {dead})"
+  }
+}
+
+// A run that somebody survived. Its methods work out what the summary should say.
+data Run { simulation: Simulation, record: Record, decisions: List<Frozen<Decision>> }
+
+fn Run.everyone(self) -> List<Int> { List.filled_by(@simulation.plan.size, rank => Int(rank)) }
+
+// The casualties of a round. The job starts with an empty round 0.
+fn Run.listed(self, round: Size) -> List<Int> {
+  @everyone().filter(rank => round > 0 and @decisions[round - 1].casualties.has(rank))
+}
+
+fn Run.checks(self, round: Size) -> List<Text> { @decisions[round - 1].failed.keys().sorted() }
+
+fn Run.verdict(self, round: Size) -> Text {
+  earlier = @listed(round - 1)
+  expected_verdict(@checks(round).size, @listed(round).count(rank => not earlier.has(rank)))
+}
+
+// When the last process returned from a round.
+fn Run.end(self, round: Size) -> Tick {
+  @everyone().filter_map(rank => @record.returns.get((rank, round))?.tick).max() else 0
+}
+
+fn Run.move_after(self, round: Size) -> Move {
+  move_after(@decisions[..round], @simulation.plan.policy())
+}
+
+fn Run.discarded(self) -> List<Size> {
+  List
+    .filled_by(@decisions.size, index => Size(index + 1))
+    .filter(round => @verdict(round) != "keep")
+}
+
+fn Run.kept_count(self) -> Size { @decisions.size - @discarded().size }
+
+// `block` starts with the round's four lines.
+fn Run.expect_true_try(self, round: Size, block: [Str]) {
+  :vote(step, number) = @move_after(round - 1) else panic("round {round} is one too many")
+  has_retries = @simulation.plan.retries is not none
+  heading = if has_retries { "step {step} try {number}" } else { "step {round}" }
+  expect block[0] == "{heading}: {@verdict(round)}"
+
+  checks = @checks(round)
+  expect after(block[1], "  failed checks: ")
+    == if checks.is_empty() { "none" } else { checks.join(" ") }
+  expect read_ranks(after(block[2], "  casualties:    ")) == @listed(round)
+
+  depth = @simulation.costs[round].depth
+  expect block[3] == "  message depth: {depth}, done at tick {@end(round)}"
+  expect @end(round) >= @end(round - 1)
+}
+
+// All that were still in the job voted, and none failed a check.
+fn Run.expect_safe_to_keep(self, round: Size) {
+  listed = @listed(round - 1)
+  move = @move_after(round - 1)
+  expect @everyone().all(rank => listed.has(rank) or @record.votes.has((rank, round)))
+  expect @simulation.plan.failures.all(
+    failure => not fails_in(failure, move) or listed.has(failure.rank)
+  )
+}
+
+// With retries a step is done once it's kept, and without them once it's tried.
+fn Run.steps_done(self) -> Size {
+  if @simulation.plan.retries is none { @decisions.size } else { @kept_count() }
+}
+
+// Takes the last line off `lines`, if the job stopped short.
+fn Run.expect_true_ending(self, edit lines: List<Str>) {
+  plan = @simulation.plan
+  last = @decisions.size
+  next_step = @steps_done() + 1
+  move = @move_after(last)
+  expect @simulation.job.has_given_up() == (move is :give_up(_))
+  expect (@simulation.job.resume_step() is not none) == (move is :run_out_of_time(_))
+  match move {
+    :finish => expect @steps_done() == plan.steps
+    :give_up(_) => {
+      expect next_step <= plan.steps
+      expect lines.pop() == "gave up on step {next_step}: {@checks(last).join(" ")}"
+    }
+    :run_out_of_time(_) => {
+      expect plan.time_limit is some(limit) and @end(last) >= limit
+      expect next_step <= plan.steps and lines.pop() == "out of time: resume at step {next_step}"
+    }
+    :vote(_, _) => panic("the survivors stopped with a try left to make")
+  }
+}
+
+fn Run.totals(self) -> Text {
+  ticks_lost = @discarded().sum(round => @end(round) - @end(round - 1))
+  tries = @decisions.size
+  steps = "steps kept: {@kept_count()} of {@simulation.plan.steps}"
+  "{steps}, tries: {tries}, ticks lost: {ticks_lost} of {@end(tries)}"
+}
+
+// The lines count the survivors, and then name any of the dead that the last try didn't list.
+fn Run.expect_true_head_count(self, lines: [Str]) {
+  size = @simulation.plan.size
+  messages = @record.trips.size.with_noun("message", "messages")
+  expect lines[0] == "{size - @record.crashes.size} of {size} survived and agreed, with {messages}"
+
+  listed = @listed(@decisions.size)
+  late = @everyone().filter(rank => @record.crashes.has(rank) and not listed.has(rank))
+  expect late.all(rank => @record.votes.has((rank, @decisions.size)))
+  expect lines.size == if late.is_empty() { 1 } else { 2 }
+  if lines.get(1) is some(line) {
+    expect read_ranks(after(line, "crashed after voting in the last step, and not listed: "))
+      == late
   }
 }
 
 fn expect_true_summary(plan: Plan) {
   History { simulation, record } = History.of(plan)
-  everyone = List.filled_by(plan.size, rank => Int(rank))
-  survivors = everyone.filter(rank => not record.crashes.has(rank))
+  survivors = List.filled_by(plan.size, rank => rank).filter(rank => not record.crashes.has(rank))
   summary = agreed(simulation)
   expect (summary is none) == survivors.is_empty()
 
   lines = (summary else return).lines()
   decisions = simulation.job.returned[survivors[survivors.size - 1]]
-  var listed = List<Int>(), ends: List<Tick> = [0], discarded = List<Size>()
-  for index, decision in decisions {
-    round = index + 1
-    move = move_after(decisions[..index], plan.policy())
-    :vote(step, number) = move else panic("round {round} is one too many")
-    heading = if plan.retries is none { "step {round}" } else { "step {step} try {number}" }
-    block = lines[4 * index..]
-    casualties = everyone.filter(rank => decision.casualties.has(rank))
-    checks = decision.failed.keys().sorted()
-    new_count = casualties.count(rank => not listed.has(rank))
-    expect block[0] == "{heading}: {expected_verdict(checks.size, new_count)}"
-    expect after(block[1], "  failed checks: ")
-      == if checks.is_empty() { "none" } else { checks.join(" ") }
-    expect read_ranks(after(block[2], "  casualties:    ")) == casualties
-
-    end = everyone.filter_map(rank => record.returns.get((rank, round))?.tick).max() else 0
-    expect block[3] == "  message depth: {simulation.costs[round].depth}, done at tick {end}"
-    expect end >= ends[index]
-    ends.push(end)
-
-    // Keeping a try is safe: all that were still in the job voted, and none failed a check.
-    if block[0].ends_with("keep") {
-      expect everyone.all(rank => listed.has(rank) or record.votes.has((rank, round)))
-      expect plan.failures.all(failure => not fails_in(failure, move) or listed.has(failure.rank))
-    } else {
-      discarded.push(round)
-    }
-
-    listed = casualties
+  run = Run { simulation, record, decisions }
+  for round in 1..=decisions.size {
+    run.expect_true_try(round, lines[4 * (round - 1)..])
+    if run.verdict(round) == "keep" { run.expect_safe_to_keep(round) }
   }
 
-  var ending = copy lines[4 * decisions.size..]
-  has_given_up = move_after(decisions, plan.policy()) is :give_up(_)
-  expect simulation.job.has_given_up() == has_given_up
-
-  // With retries the job resumes after its kept steps, and without them after all that it tried.
-  kept = decisions.size - discarded.size
-  done = if plan.retries is none { decisions.size } else { kept }
-  is_out_of_time = move_after(decisions, plan.policy()) is :run_out_of_time(_)
-  expect (simulation.job.resume_step() is not none) == is_out_of_time
-  if is_out_of_time {
-    expect plan.time_limit is some(limit) and ends[decisions.size] >= limit
-    expect done < plan.steps and ending.pop() == "out of time: resume at step {done + 1}"
-  }
-
-  if has_given_up {
-    checks = decisions[decisions.size - 1].failed.keys().sorted()
-    expect ending.pop() == "gave up on step {kept + 1}: {checks.join(" ")}"
-  }
-
-  if plan.retries is none {
-    expect (decisions.size == plan.steps) != is_out_of_time
-  } else {
-    lost = discarded.sum(round => ends[round] - ends[round - 1])
-    ticks = "ticks lost: {lost} of {ends[decisions.size]}"
-    expect ending.pop() == "steps kept: {kept} of {plan.steps}, tries: {decisions.size}, {ticks}"
-    expect (kept == plan.steps) != (has_given_up or is_out_of_time)
-  }
-
-  messages = record.trips.size.with_noun("message", "messages")
-  expect ending[0] == "{survivors.size} of {plan.size} survived and agreed, with {messages}"
-
-  late = everyone.filter(rank => record.crashes.has(rank) and not listed.has(rank))
-  expect late.all(rank => record.votes.has((rank, decisions.size)))
-  expect ending.size == if late.is_empty() { 1 } else { 2 }
-  if ending.get(1) is some(line) {
-    expect read_ranks(after(line, "crashed after voting in the last step, and not listed: "))
-      == late
-  }
+  var closing = copy lines[4 * decisions.size..]
+  run.expect_true_ending(edit closing)
+  if plan.retries is not none { expect closing.pop() == run.totals() }
+  run.expect_true_head_count(closing)
 }
 
 test "the summary says what happened" (seed: u32) { expect_true_summary(random_plan(seed)) }
