@@ -1,32 +1,7 @@
 #!/bin/sh
 # Times long jobs in pairs that send about as many messages, and so should take about as long.
 set -eu
-
-failed=0
-
-# Runs the built program, $PROGRAM, and prints its CPU time in milliseconds.
-cpu_ms() (
-  "$PROGRAM" "$@" > out
-  times > spent
-  awk -F '[ms ]' 'END { printf "%d\n", 60000 * ($1 + $4) + 1000 * ($2 + $5) }' spent
-)
-
-# Takes a name, the options that both runs share, and each run's own. The first may take at most
-# twice as long as the second. A busy machine can slow any one run, so the pair gets three chances.
-expect_as_quick() {
-  for _ in 1 2 3; do
-    first=$(cpu_ms $2 $3)
-    second=$(cpu_ms $2 $4)
-    echo "$1 ($2): $first ms against $second ms"
-    if [ "$first" -le $((2 * second)) ]; then return; fi
-  done
-
-  echo "too slow: $1"
-  failed=1
-}
-
-# Takes ranks as seq does.
-crashes() { seq -f '--crash %g:60' "$@"; }
+. "$(dirname "$0")/timing.sh"
 
 for retries in "" "--retries 1"; do
   expect_as_quick "low ranks die" "-n 1024 --steps 600 $retries" \
@@ -39,19 +14,12 @@ expect_as_quick "one rank fails in every step" "-n 128 --steps 5000" \
   "$(seq -f '--fail 17:%g:mass' 1 5000)" ""
 expect_as_quick "a high rank dies" "-n 40000 --steps 20" "--crash 39999:60" "--crash 5:60"
 
-# Sets `drawn` to a number below the given one. The numbers are the same on every machine.
-draw() {
-  seed=$(((seed * 1103515245 + 12345) % 2147483648))
-  drawn=$((seed / 65536 % $1))
-}
-
 # With every delay at one tick, reports arrive in order, which is the worst case for some searches.
 lockstep="--work 1 --latency 1 --notice-delay 1"
 
 # Whichever ranks die, and however lopsided that leaves the tree, a step costs what it would if as
 # many had died from the top. Each draw is a block of low ranks, and some more above it. The block
 # dies from its top, or in lockstep the orphans would send far more, to root after root.
-seed=1
 for options in "" "--retries 1" "$lockstep" "$lockstep --retries 1"; do
   for lowest in 0 1; do
     draw 700 && last=$((300 + drawn))
@@ -62,22 +30,17 @@ for options in "" "--retries 1" "$lockstep" "$lockstep --retries 1"; do
   done
 done
 
-# Prints 4,000 failures. Takes how many ranks, steps and names to draw from, and a suffix for each.
-failures() {
-  for _ in $(seq 4000); do
-    draw "$1" && rank=$drawn
-    draw "$2" && step=$((1 + drawn))
-    draw "$3" && echo "--fail $rank:$step:check$drawn$4"
-  done
-}
-
 # A vote pays for no failure of another rank or another step, however they're spread. With retries
 # they name a try that never comes, so that both runs make the same tries.
-for spread in "1 30000 1" "4 30000 1" "4 1 4000" "1 1 4000"; do
-  expect_as_quick "failures by ranks, steps and names: $spread" "-n 4 --steps 99999" \
-    "$(failures $spread '')" ""
-  expect_as_quick "failures by ranks, steps and names: $spread" "-n 4 --steps 99999 --retries 1" \
-    "$(failures $spread :2-9)" ""
+for spread in \
+  "ranks=1 steps=30000 names=1" \
+  "ranks=4 steps=30000 names=1" \
+  "ranks=4 steps=1 names=4000" \
+  "ranks=1 steps=1 names=4000"
+do
+  expect_as_quick "failures over $spread" "-n 4 --steps 99999" "$(drawn_failures $spread)" ""
+  expect_as_quick "failures over $spread" "-n 4 --steps 99999 --retries 1" \
+    "$(drawn_failures $spread tries=2-9)" ""
 done
 
 # Once everyone knows of some deaths, a large job runs as if there had been none. Each draw has a
