@@ -28,7 +28,7 @@ pub fn DepthMeter.sent(edit self, id: MessageId, message: Message) {
 // Call this before the recipient takes the message in. What it will ignore doesn't count.
 pub fn DepthMeter.arriving(edit self, id: MessageId, message: Message, recipient: Node) {
   stamp = @stamps.swap_remove(id) else panic("every message was stamped")
-  if recipient.dead.has(message.sender) { return }
+  if recipient.ignores(message) { return }
   round = message.latest.round
   edit depths = @depths[recipient.rank]
   depths.grow_to(round + 2, 0)

@@ -208,6 +208,10 @@ pub fn Node.notice(edit self, casualty: Rank) {
   @neighbors.mend(@rank, @size, @dead)
 }
 
+// Nothing is taken from a known casualty. This process may already have told a new parent that it
+// has no decision. If it took one from the dead now, a replacement root could make another.
+pub fn Node.ignores(self, message: Message) -> Bool { @dead.has(message.sender) }
+
 pub fn Node.receive(edit self, message: Message) {
   claim @has_received_since(old self, message)
   claim if @latest.round > old @latest.round {
@@ -216,9 +220,7 @@ pub fn Node.receive(edit self, message: Message) {
     @next == old @next
   }
 
-  // This process may already have told a new parent that it has no decision. If it took one from
-  // the dead now, a replacement root could make another.
-  if @dead.has(message.sender) { return }
+  if @ignores(message) { return }
 
   if merge(edit @dead, message.dead) { @neighbors.mend(@rank, @size, @dead) }
   if message.latest.round > @latest.round { @finish(message.latest) }

@@ -219,7 +219,7 @@ fn Simulation.deliver(edit self, id: MessageId) {
 
 fn Simulation.reception(self, message: Message) -> Fate {
   if not @job.is_alive(message.recipient) { return :undeliverable }
-  if @job.nodes[message.recipient].dead.has(message.sender) { :ignored } else { :accepted }
+  if @job.nodes[message.recipient].ignores(message) { :ignored } else { :accepted }
 }
 
 // Carries the messages that a process has just sent, and starts its next try if it has returned.
