@@ -3,11 +3,14 @@
 import bitset { BitSet }
 import ./tree { Rank, covers, is_lowest, is_under, leads }
 
-pub data Neighbors {
-  parent: Rank?,
-  children: List<Rank>,
-  heard_count: Size = 0,     // This many children, from the first, are known to have reported.
-  informed_count: Size = 0,  // This many have the latest decision, or have been sent it.
+pub type Neighbors {
+  pub readonly parent: Rank?,
+  pub readonly children: List<Rank>,
+
+  // This many children, from the first, are known to have reported.
+  pub readonly heard_count: Size = 0,
+  // This many have the latest decision, or have been sent it.
+  pub readonly informed_count: Size = 0,
 }
 
 // They're the parent and the children that the tree gives `rank`, with these deaths.
@@ -50,3 +53,9 @@ pub fn Neighbors.have_all_reported(edit self, heard: Set<Rank>) -> Bool {
   while @heard_count < @children.size and heard.has(@children[@heard_count]) { @heard_count += 1 }
   @heard_count == @children.size
 }
+
+// Returns the first child that may lack the latest decision.
+pub fn Neighbors.next_to_inform(self) -> Rank? { @children.get(@informed_count) }
+
+// Call this once that child has the decision, or has been sent it.
+pub fn Neighbors.mark_informed(edit self) { @informed_count += 1 }

@@ -291,7 +291,7 @@ pub fn Node.act(edit self, is_time_up: Bool) -> List<Message> {
   }
 
   spec settled = self
-  while @neighbors.children.get(@neighbors.informed_count) is some(child) {
+  while @neighbors.next_to_inform() is some(child) {
     // Each message uses up one of the round's sends, which is what bounds the traffic.
     invariant (old self).sends_used() + (if @rank < @size { outgoing.size } else { 0 })
       <= @sends_used()
@@ -301,7 +301,7 @@ pub fn Node.act(edit self, is_time_up: Bool) -> List<Message> {
     }
 
     @inform(child, edit outgoing)
-    @neighbors.informed_count += 1
+    @neighbors.mark_informed()
   }
 
   outgoing
