@@ -12,7 +12,9 @@ import ./tree { Rank, are_linked, is_lowest, is_under, leads }
 pub type Checks = Set<Text>
 
 // The ranks of the dead. In a large job it's slow to copy or search, so processes share one copy
-// once they know the same. `==` on two holders of one copy doesn't look inside it.
+// once they know the same. `==` on two holders of one copy doesn't look inside it, but that was
+// only measured, and Stet doesn't promise it. The pair "a high rank dies" in
+// test/speed_long_jobs.sh would fail if it changed.
 pub type Deaths = Frozen<BitSet>
 
 // What a round came to. A round is one whole vote. They count from 1 through the whole job, and
@@ -33,6 +35,12 @@ pub spec fn Decision.is_kept_after(self, previous: Decision) -> Bool {
   @failed.is_empty() and every rank: Int {
     if @casualties.has(rank) { previous.casualties.has(rank) }
   }
+}
+
+fn Decision.has_new_casualty_since(self, previous: Decision) -> Bool {
+  // Most rounds share one copy of their list with the round before. `!=` sees that at once, where
+  // `has_all` would search it.
+  previous.casualties != @casualties and not previous.casualties.has_all(@casualties)
 }
 
 // Every message carries all that its sender knows, so messages may arrive in any order.
@@ -325,10 +333,8 @@ fn Node.finish(edit self, take decision: Frozen<Decision>) {
   claim @has_counted_since(old self)
 
   // Searching the lists is slow in a large job, and only matters if steps are redone.
-  has_new_casualty = @policy.retries is not none
-    and @latest.casualties != decision.casualties
-    and not @latest.casualties.has_all(decision.casualties)
-  @next = @policy.after(@next, not decision.failed.is_empty(), has_new_casualty)
+  casualty_forces_redo = @policy.retries is not none and decision.has_new_casualty_since(@latest)
+  @next = @policy.after(@next, not decision.failed.is_empty(), casualty_forces_redo)
   @latest = decision
   @informed.clear()
   @has_voted = false
