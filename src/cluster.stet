@@ -269,7 +269,7 @@ pub proof fn survivors_return(job: Cluster, rank: Rank) {
 }
 
 // Since `before`, only `rank` has changed. It has forgotten no death, nor its vote unless it has
-// finished that round. All that's newly in flight is in `sent`.
+// returned from that round. All that's newly in flight is in `sent`.
 pub spec fn Cluster.has_only_moved(self, before: Cluster, rank: Rank, sent: [MessageId]) -> Bool {
   rank < before.nodes.size
     and @nodes.size == before.nodes.size
@@ -649,7 +649,7 @@ pub fn Cluster.deliver(edit self, id: MessageId) -> List<MessageId> {
   @act(rank)
 }
 
-// A message never arrives. Survivors only finish if this is kept to messages from the dead.
+// A message never arrives. Survivors may get stuck, unless its sender is dead.
 pub fn Cluster.lose(edit self, id: MessageId) {
   claim if (old self).is_on_track()
       and (old @in_flight).get(id) is some(message)
@@ -667,7 +667,7 @@ fn Cluster.act(edit self, rank: Rank) -> List<MessageId> {
     all_keep_their_word(@nodes, @in_flight, @crashed)
   }
 
-  spec finished = @nodes[rank].latest.round
+  spec earlier_round = @nodes[rank].latest.round
   spec earlier = @nodes
   proof none_outruns_a_ready_root(@nodes, @in_flight, @crashed, rank)
   spec earlier_returned = @returned[rank]
@@ -675,7 +675,7 @@ fn Cluster.act(edit self, rank: Rank) -> List<MessageId> {
   outgoing = @nodes[rank].act(@is_time_up)
   record_return(edit @returned[rank], @nodes[rank].latest)
   proof same_results_same_tries(earlier_returned, @returned[rank], @policy)
-  prove if @nodes[rank].latest.round > finished {
+  prove if @nodes[rank].latest.round > earlier_round {
     are_in_order(@returned[rank], @policy)
       and comes_next(@nodes[rank].next, @returned[rank], @returned[rank].size, @policy)
   } by {
@@ -684,7 +684,8 @@ fn Cluster.act(edit self, rank: Rank) -> List<MessageId> {
 
   prove keeps_casualties(@returned[rank])
   proof acting_keeps_holds(earlier, @nodes, @in_flight, @crashed, rank)
-  @chosen = proof_only(if @nodes[rank].latest.round > finished { @returned[rank] } else { @chosen })
+  @chosen =
+    proof_only(if @nodes[rank].latest.round > earlier_round { @returned[rank] } else { @chosen })
   var sent = List<MessageId>()
   spec earlier_flight = @in_flight
   for index, message in outgoing {

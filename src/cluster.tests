@@ -1,6 +1,6 @@
 // Tries every order of events in small jobs, and random orders in larger ones.
 import random
-import ./oracle { expect_finished, expect_safe }
+import ./oracle { expect_safe, expect_stopped }
 import ./plan { Failure }
 
 type Event = vote(Rank) | notify(Rank, Rank) | deliver(MessageId) | crash(Rank) | reach_time_limit
@@ -129,7 +129,7 @@ fn explore(take start: World) {
   while pending.pop() is some(world) {
     expect_safe(world.job, world.policy, world.failures)
     due = world.due()
-    if due.is_empty() { expect_finished(world.job, world.policy) }
+    if due.is_empty() { expect_stopped(world.job, world.policy) }
     for event in due + world.stragglers() + world.crashes() + world.time_limits() {
       var next = copy world
       next.apply(event)
@@ -194,7 +194,7 @@ fn wander(take world: World, edit rng: random.Rng) {
     expect_safe(world.job, world.policy, world.failures)
   }
 
-  expect_finished(world.job, world.policy)
+  expect_stopped(world.job, world.policy)
 }
 
 test "larger jobs keep every rule, in random orders" (size: JobSize, seed: u32) {

@@ -8,7 +8,7 @@ import ./retry { Policy }
 fn is_link(trip: Trip, round: Size) -> Bool {
   carried = trip.message.latest.round
   is_about_round = carried == round or (trip.message.votes is not none and carried == round - 1)
-  is_about_round and trip.fate is :accepted and trip.recipient_finished < round
+  is_about_round and trip.fate is :accepted and trip.recipient_rounds < round
 }
 
 // The length of the longest of `chains` that had reached `rank` by a point in the run.
@@ -26,8 +26,8 @@ fn slow_depth(run: Record, round: Size) -> Size? {
     chains.push((trip, longest_to(chains, trip.message.sender, trip.start.order) + 1))
   }
 
-  depths = run.returns.filter_map(((rank, finished), instant) => {
-    if finished == round { longest_to(chains, rank, instant.order) } else { none }
+  depths = run.returns.filter_map(((rank, returned_from), instant) => {
+    if returned_from == round { longest_to(chains, rank, instant.order) } else { none }
   })
 
   depths.max()
@@ -60,7 +60,7 @@ test "messages that are ignored, lost or too late add nothing to the depth" {
 const one_step = Policy { steps: 1 }
 
 // A process that has returned from step 1.
-fn finished_node() -> Node {
+fn returned_node() -> Node {
   var node = Node(0, 1, one_step)
   node.vote(Set())
   _ = node.act(is_time_up: false)
@@ -83,8 +83,8 @@ fn DepthMeter.carry(edit self, sender: Node, recipient: Node, is_report: Bool) {
 
 test "a report to a process that has already returned doesn't deepen its answer" {
   var meter = DepthMeter(size: 4)
-  meter.carry(Node(3, 4, one_step), finished_node(), is_report: true)
-  meter.carry(finished_node(), Node(3, 4, one_step), is_report: false)
+  meter.carry(Node(3, 4, one_step), returned_node(), is_report: true)
+  meter.carry(returned_node(), Node(3, 4, one_step), is_report: false)
   expect meter.depth(0, 1) == 0 and meter.depth(3, 1) == 1
 }
 
@@ -92,6 +92,6 @@ test "a decision with a short chain doesn't hide a longer chain of reports" {
   var meter = DepthMeter(size: 8)
   meter.carry(Node(7, 8, one_step), Node(3, 8, one_step), is_report: true)
   meter.carry(Node(3, 8, one_step), Node(1, 8, one_step), is_report: true)
-  meter.carry(finished_node(), Node(1, 8, one_step), is_report: false)
+  meter.carry(returned_node(), Node(1, 8, one_step), is_report: false)
   expect meter.depth(1, 1) == 2
 }

@@ -18,7 +18,7 @@ pub data Trip {
   end: Instant,
   fate: Fate,
   outlived_sender: Bool,
-  recipient_finished: Size,  // How many rounds the recipient had returned from before it ended.
+  recipient_rounds: Size,  // How many rounds the recipient had returned from before it ended.
 }
 
 pub data History { simulation: Simulation, record: Record }
@@ -110,7 +110,7 @@ fn Replay.carry(edit self, parcel: Parcel, fate: Fate) {
     end: @now,
     fate,
     outlived_sender: @job.crashed.has(message.sender),
-    recipient_finished: recipient.latest.round,
+    recipient_rounds: recipient.latest.round,
   })
 
   if fate is :lost { return @job.lose(ids[0]) }

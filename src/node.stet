@@ -1,6 +1,9 @@
 // The rules that one process follows. A Node knows nothing of ticks or of the network. Its host
 // hands it an input (`vote`, `notice` or `receive`), calls `act` with whether time is up, and sends
 // the messages that it gets.
+//
+// A process "returns" from a round. It "finishes" the job if it gets through the last step, and it
+// "stops" when it finishes, gives up or runs out of time.
 part proofs/traffic
 
 import bitset { BitSet }
@@ -61,7 +64,7 @@ pub type Node {
   pub readonly dead: Deaths,
   neighbors: Neighbors,
 
-  // One decision is enough. Every survivor voted in its round, and so had finished the one before.
+  // One decision is enough. Every survivor voted in its round, and so had returned the one before.
   pub readonly latest: Frozen<Decision>,
   // The neighbors that have `latest`, or have been sent it.
   pub readonly informed: Set<Rank> = Set(),
@@ -231,7 +234,7 @@ pub fn Node.receive(edit self, message: Message) {
   if @ignores(message) { return }
 
   if merge(edit @dead, message.dead) { @neighbors.mend(@rank, @size, @dead) }
-  if message.latest.round > @latest.round { @finish(message.latest) }
+  if message.latest.round > @latest.round { @return_from_round(message.latest) }
   proof sends_stay_used(old self, self)
 
   // A sender that's behind is a neighbor, so `act` sends it the decision that it lacks.
@@ -289,7 +292,7 @@ pub fn Node.act(edit self, is_time_up: Bool) -> List<Message> {
 
     @inform(above, edit outgoing)
   } else if has_all_votes {
-    @finish(Frozen.of(Decision {
+    @return_from_round(Frozen.of(Decision {
       round: @latest.round + 1,
       attempt: @next,
       failed: @failed,
@@ -328,7 +331,8 @@ fn Node.message_to(self, recipient: Rank, take votes: Checks?) -> Message {
   Message { sender: @rank, recipient, dead: @dead, latest: @latest, next: @next, votes }
 }
 
-fn Node.finish(edit self, take decision: Frozen<Decision>) {
+// Returns the decision to the climate model, and gets ready for the next round.
+fn Node.return_from_round(edit self, take decision: Frozen<Decision>) {
   proved require decision.round > @latest.round
   claim @has_counted_since(old self)
 

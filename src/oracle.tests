@@ -85,7 +85,7 @@ pub fn expect_safe(job: Cluster, policy: Policy, failures: [Failure]) {
 }
 
 // Rules 1, 5 and 6, as they stand once nothing more has to happen.
-pub fn expect_finished(job: Cluster, policy: Policy) {
+pub fn expect_stopped(job: Cluster, policy: Policy) {
   living = job.survivors()
   for rank in living {
     returned = job.returned[rank]

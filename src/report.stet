@@ -1,4 +1,4 @@
-// What the command prints about a finished run.
+// What the command prints once a run is over.
 import bitset { BitSet }
 import ./cluster { Cluster, is_kept, was_listed_before }
 import ./node { Checks, Decision }

@@ -168,10 +168,10 @@ fn Simulation.vote(edit self, rank: Rank) {
   claim @has_handled(old self, :vote(rank))
 
   if not @job.is_alive(rank) { return }
-  finished = @finished(rank)
+  rounds_before = @rounds_returned(rank)
   @news.push(:voted(rank, @job.nodes[rank].next))
   sent = @job.vote(rank)
-  @follow_up(rank, finished, sent)
+  @follow_up(rank, rounds_before, sent)
 }
 
 fn Simulation.crash(edit self, casualty: Rank) {
@@ -192,10 +192,10 @@ fn Simulation.notify(edit self, rank: Rank, casualty: Rank) {
   claim @has_handled(old self, :notice(rank, casualty))
 
   if not @job.is_alive(rank) { return }
-  finished = @finished(rank)
+  rounds_before = @rounds_returned(rank)
   @news.push(:noticed(rank, casualty))
   sent = @job.notify(rank, casualty)
-  @follow_up(rank, finished, sent)
+  @follow_up(rank, rounds_before, sent)
 }
 
 fn Simulation.deliver(edit self, id: MessageId) {
@@ -212,9 +212,9 @@ fn Simulation.deliver(edit self, id: MessageId) {
 
   rank = message.recipient
   @meter.arriving(id, message, @job.nodes[rank])
-  finished = @finished(rank)
+  rounds_before = @rounds_returned(rank)
   sent = @job.deliver(id)
-  @follow_up(rank, finished, sent)
+  @follow_up(rank, rounds_before, sent)
 }
 
 fn Simulation.reception(self, message: Message) -> Fate {
@@ -223,10 +223,10 @@ fn Simulation.reception(self, message: Message) -> Fate {
 }
 
 // Carries the messages that a process has just sent, and starts its next try if it has returned.
-fn Simulation.follow_up(edit self, rank: Rank, finished_before: Size, sent: [MessageId]) {
+fn Simulation.follow_up(edit self, rank: Rank, rounds_before: Size, sent: [MessageId]) {
   claim @has_only_scheduled_since(old self)
   claim every id in sent { @timeline.has(:arrival(id)) }
-  claim if finished_before < @finished(rank) and not @job.nodes[rank].has_stopped() {
+  claim if rounds_before < @rounds_returned(rank) and not @job.nodes[rank].has_stopped() {
     @timeline.has(:vote(rank))
   }
 
@@ -235,13 +235,12 @@ fn Simulation.follow_up(edit self, rank: Rank, finished_before: Size, sent: [Mes
     @schedule_within(@plan.latency, :arrival(id))
   }
 
-  finished = @finished(rank)
-  if finished == finished_before { return }
-  @news.push(:returned(rank, @job.returned[rank][finished - 1]))
-  edit cost = @costs.get_or_insert(finished, TryCost {})
-  cost = TryCost { depth: max(cost.depth, @meter.depth(rank, finished)), end: @timeline.now }
+  round = @rounds_returned(rank)
+  if round == rounds_before { return }
+  @news.push(:returned(rank, @job.returned[rank][round - 1]))
+  edit cost = @costs.get_or_insert(round, TryCost {})
+  cost = TryCost { depth: max(cost.depth, @meter.depth(rank, round)), end: @timeline.now }
   if not @job.nodes[rank].has_stopped() { @begin_try(rank) }
 }
 
-// How many rounds a process has returned from.
-fn Simulation.finished(self, rank: Rank) -> Size { @job.returned[rank].size }
+fn Simulation.rounds_returned(self, rank: Rank) -> Size { @job.returned[rank].size }

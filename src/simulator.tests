@@ -1,12 +1,12 @@
 import ./history { History }
-import ./oracle { expect_finished, expect_safe, move_after }
+import ./oracle { expect_safe, expect_stopped, move_after }
 import ./plan { Count, Crash, Failure }
 import ./random_plans { random_plan, random_plan_with_retries, random_plan_with_time_limit }
 
 fn run_checked(plan: Plan) -> Simulation {
   simulation = run(plan, (_, _) => {})
   expect_safe(simulation.job, plan.policy(), plan.failures)
-  expect_finished(simulation.job, plan.policy())
+  expect_stopped(simulation.job, plan.policy())
   simulation
 }
 
@@ -83,7 +83,7 @@ fn expect_timely(plan: Plan) {
   History { simulation, record } = History.of(plan)
   job = simulation.job
   expect_safe(job, plan.policy(), plan.failures)
-  expect_finished(job, plan.policy())
+  expect_stopped(job, plan.policy())
 
   var under_way = 1
   for (rank, round), instant in record.returns {

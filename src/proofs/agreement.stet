@@ -1,6 +1,6 @@
-// Why survivors agree. A subtree that has reported to a living process can't finish the round until
-// that process does. So when a root has every report and decides, any earlier decision on the round
-// is held only by the dead, or is in messages that will be ignored, and it's safe to replace.
+// Why survivors agree. A subtree that has reported to a living process can't return from the round
+// until that process does. So when a root has every report and decides, any earlier decision on the
+// round is held only by the dead, or is in messages that will be ignored, and it's safe to replace.
 part of cluster
 
 // Decisions reach a subtree only through its top, for as long as that lives.
@@ -31,7 +31,7 @@ spec fn is_held(top: Int, round: Int, nodes: [Node], in_flight: Map<MessageId, M
     }
 }
 
-// It's a report, to a living process that hasn't finished the round that it's about.
+// It's a report, to a living process that hasn't returned from the round that it's about.
 spec fn is_awaited(report: Message, nodes: [Node], crashed: BitSet) -> Bool {
   report.votes is not none
     and report.recipient < nodes.size
@@ -39,7 +39,7 @@ spec fn is_awaited(report: Message, nodes: [Node], crashed: BitSet) -> Bool {
     and nodes[report.recipient].latest.round <= report.latest.round
 }
 
-// A subtree is held from when it sends a report until the recipient finishes that round or dies.
+// A subtree is held from when it reports until the recipient returns from that round or dies.
 spec fn reporters_are_held(
   nodes: [Node],
   in_flight: Map<MessageId, Message>,

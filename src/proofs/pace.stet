@@ -1,7 +1,7 @@
 // Why no survivor falls two rounds behind: a report shows that its whole subtree has caught up.
 part of cluster
 
-// `child` has reported to `leader`, at a time when they'd all finished `round`.
+// `child` has reported to `leader`, at a time when they'd all returned from `round`.
 spec fn has_caught_up(leader: Int, child: Int, round: Int, nodes: [Node], crashed: BitSet) -> Bool {
   leads(crashed, leader, child) and every rank in 0..nodes.size {
     if is_under(rank, child) and not crashed.has(rank) { nodes[rank].latest.round >= round }

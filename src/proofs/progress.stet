@@ -2,8 +2,8 @@
 // neighbor has either been taken in or is still in flight.
 part of cluster
 
-// `process` has finished `round`. For a report, it has also counted `sender`'s, or no longer needs
-// it.
+// `process` has returned from `round`. For a report, it has also counted `sender`'s, or no longer
+// needs it.
 spec fn has_taken_in(process: Node, sender: Int, round: Int, is_report: Bool) -> Bool {
   process.latest.round > round
     or (process.latest.round == round and (not is_report or process.heard.has(sender)))
@@ -165,7 +165,7 @@ proof fn neighbor_is_not_behind(job: Cluster, rank: Rank, other: Rank) {
   prove keeps_its_word(process, job.nodes, job.in_flight, job.crashed)
 }
 
-// Once the network is quiet, neighbors have finished the same rounds.
+// Once the network is quiet, neighbors have returned from the same rounds.
 proof fn neighbors_are_level(job: Cluster, leader: Rank, child: Rank) {
   require job.is_on_track() and job.has_nothing_due()
   require job.is_alive(leader) and job.is_alive(child) and leads(job.crashed, leader, child)
