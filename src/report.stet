@@ -1,10 +1,9 @@
 // What the command prints once a run is over.
 import bitset { BitSet }
-import ./cluster { Cluster, is_kept, was_listed_before }
 import ./node { Checks, Decision }
 import ./simulator { Simulation }
 import ./timeline { Tick }
-import ./tree { Rank }
+import ./verdict { Verdict }
 
 // Returns what the survivors agreed on in each try, or none if nobody survived.
 pub fn agreed(simulation: Simulation) -> Text? {
@@ -20,7 +19,7 @@ pub fn agreed(simulation: Simulation) -> Text? {
   var output = ""
   for index, decision in decisions {
     cost = simulation.costs[decision.round]
-    output.add("{job.policy.name(decision.attempt)}: {verdict(decisions, index)}\n")
+    output.add("{job.policy.name(decision.attempt)}: {Verdict.of(decisions, index).describe()}\n")
     output.add("  failed checks: {flags(decision.failed)}\n")
     output.add("  casualties:    {ranges(decision.casualties)}\n")
     output.add("  message depth: {cost.depth}, done at tick {cost.end}\n")
@@ -45,48 +44,15 @@ pub fn agreed(simulation: Simulation) -> Text? {
 
 // A try lasts from the end of the one before to its own, and that time is lost if it's discarded.
 fn totals(simulation: Simulation, decisions: [Frozen<Decision>]) -> Text {
-  var kept = 0, lost: Tick = 0, elapsed: Tick = 0
+  var kept = 0, ticks_lost: Tick = 0, elapsed: Tick = 0
   for index, decision in decisions {
     end = simulation.costs[decision.round].end
-    if verdict(decisions, index) == "keep" { kept += 1 } else { lost += end - elapsed }
+    if Verdict.of(decisions, index) is :keep { kept += 1 } else { ticks_lost += end - elapsed }
     elapsed = end
   }
 
   steps = simulation.plan.steps
-  "steps kept: {kept} of {steps}, tries: {decisions.size}, ticks lost: {lost} of {elapsed}"
-}
-
-// A try is only kept if every process that wasn't already a casualty voted in it, and failed
-// nothing.
-pub proof fn keeping_is_safe(job: Cluster, rank: Rank, index: Size, other: Rank) {
-  require rank < job.returned.size and index < job.returned[rank].size and other < job.nodes.size
-  require verdict(job.returned[rank], index) == "keep"
-  require not was_listed_before(job.returned[rank], index, other)
-  claim job.has_voted_in(other, job.returned[rank][index])
-  claim every failure in job.failures {
-    failure.rank != other or not failure.is_in(job.returned[rank][index].attempt)
-  }
-}
-
-// A try is kept if no check failed and it has no new casualty.
-fn verdict(decisions: [Frozen<Decision>], index: Size) -> Text {
-  require index < decisions.size
-  claim (result == "keep") == is_kept(decisions, index)
-
-  decision = decisions[index]
-  earlier = if index == 0 { BitSet.new() } else { decisions[index - 1].casualties.value }
-  failed = decision.failed.size
-  lost = without(decision.casualties, earlier).list().size
-  var reasons = List<Text>()
-  if failed > 0 {
-    reasons.push(failed.with_noun("failed check", "failed checks"))
-  }
-
-  if lost > 0 {
-    reasons.push(lost.with_noun("new casualty", "new casualties"))
-  }
-
-  if reasons.is_empty() { "keep" } else { "discard ({reasons.join(", ")})" }
+  "steps kept: {kept} of {steps}, tries: {decisions.size}, ticks lost: {ticks_lost} of {elapsed}"
 }
 
 fn without(take ranks: BitSet, others: BitSet) -> BitSet {
