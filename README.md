@@ -141,7 +141,7 @@ after the last print, that all of its standard output was written.
 
 Otherwise the proofs stop at what the processes return, their next move, each try's verdict and the
 step to resume at. They don't show that the simulator's own loop ends, that nothing panics, or that
-memory suffices. The claims are in src/cluster.stet, src/verdict.stet (the verdict),
+memory suffices. The claims are in src/cluster.stet, src/verdict.stet, src/ending.stet,
 src/simulator.stet (the clock and the simulator) and src/main.stet (lost output).
 
 ## What's checked on every run

@@ -364,6 +364,7 @@ pub proof fn each_step_has_one_try(job: Cluster, rank: Rank) {
     decision.attempt.step == index + 1 and decision.attempt.number == 1
   }
 
+  claim job.nodes[rank].next.step == job.returned[rank].size + 1
   claim job.nodes[rank].has_stopped()
     == (job.returned[rank].size == job.policy.steps or job.has_heard_time_is_up(rank))
 
@@ -388,36 +389,6 @@ pub proof fn none_overruns(job: Cluster, rank: Rank) {
   require rank < job.nodes.size and job.is_time_up
   claim job.votes_cast[rank] <= job.under_way
   claim job.nodes[rank].has_stopped() or job.returned[rank].size < job.under_way
-}
-
-// A job is only resumed if it neither finished nor gave up. Then no step is lost or done twice.
-pub proof fn resuming_is_safe(job: Cluster, rank: Rank) {
-  require job.is_alive(rank)
-  require every other in 0..job.nodes.size {
-    job.crashed.has(other) or job.nodes[other].has_stopped()
-  }
-
-  spec next = job.nodes[rank].next
-  spec results = job.returned[rank]
-  claim (job.resume_step() is none)
-    == (next.step > job.policy.steps or job.policy.gives_up_before(next))
-  claim if job.resume_step() is some(step) {
-    job.is_time_up
-      and step <= job.policy.steps
-      and if job.policy.retries is none {
-        step == results.size + 1
-      } else {
-        has_kept_just_those_before(step, results, results.size)
-      }
-  }
-
-  spec first = job.survivors()[0]
-  survivors_stop_together(job, rank, first)
-  if job.policy.retries is none {
-    rounds_are_steps(next, results, results.size, job.policy)
-  } else {
-    no_step_is_skipped_or_repeated(job, rank)
-  }
 }
 
 // Messages can't go round forever: there's a limit on how many any order of events can send.
@@ -494,17 +465,6 @@ pub fn Cluster.survivors(self) -> List<Rank> {
   claim every rank: Rank { result.has(rank) == @is_alive(rank) }
 
   @crashed.complement(@nodes.size).list()
-}
-
-// Some survivor has run out of retries. By the end of a run, they all have if any has.
-pub fn Cluster.has_given_up(self) -> Bool {
-  @survivors().any(rank => @policy.gives_up_before(@nodes[rank].next))
-}
-
-// If the survivors stopped for time, returns the step that their next try would have been for.
-pub fn Cluster.resume_step(self) -> Size? {
-  process = @nodes[try @survivors().first()]
-  if process.has_stopped() and @policy.allows(process.next) { process.next.step } else { none }
 }
 
 // A process votes on its next try. Like `notify` and `deliver`, returns the messages that it sent.

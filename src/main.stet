@@ -2,6 +2,7 @@
 import cli
 import io
 import system { Stdout }
+import ./ending { Ending }
 import ./plan { Count, Crash, Failure, Plan, Positive }
 import ./report
 import ./simulator
@@ -77,10 +78,13 @@ fn run() -> u8 {
     if options.trace { Console.print(story.line(tick, happening, wanted.policy())) }
   })
 
-  agreed = report.agreed(simulation)
+  ending = Ending.of(simulation.job)
     else return io.report(1, "survivors: every process crashed, so nobody is left to agree")
 
-  for line in agreed.lines() { Console.print(line) }
-  if simulation.job.has_given_up() { return 3 }
-  if simulation.job.resume_step() is not none { 4 } else { 0 }
+  for line in report.summary(simulation, ending).lines() { Console.print(line) }
+  match ending {
+    :finished => 0
+    :gave_up(_, _) => 3
+    :out_of_time(_) => 4
+  }
 }

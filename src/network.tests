@@ -1,5 +1,6 @@
 // The simulated network does what the options and NOTES.md say. The range for each count allows
 // about four standard deviations either way, so it doesn't depend on lucky seeds.
+import ./ending { Ending }
 import ./history { History, Record, Trip }
 import ./plan { Crash, Failure, Plan }
 import ./timeline { Tick }
@@ -139,7 +140,8 @@ test "a step's random crashes happen even if only a dying process begins it" {
     plan = Plan { size: 3, steps: 2, retries: 0, seed, failures, crashes, random_crashes: 1 }
     run = History.of(plan)
     expect run.record.crashes.size == 2 or not run.record.returns.has((0, 1))
-    if run.simulation.job.has_given_up() and run.record.returns.has((0, 1)) { gave_up += 1 }
+    ending = Ending.of(run.simulation.job)
+    if ending is some(:gave_up(_, _)) and run.record.returns.has((0, 1)) { gave_up += 1 }
   }
 
   expect gave_up > 0

@@ -1,49 +1,60 @@
 // What the command prints once a run is over.
 import bitset { BitSet }
+import ./cluster { Cluster }
+import ./ending { Ending }
 import ./node { Checks, Decision }
 import ./simulator { Simulation }
 import ./timeline { Tick }
 import ./verdict { Verdict }
 
-// Returns what the survivors agreed on in each try, or none if nobody survived.
-pub fn agreed(simulation: Simulation) -> Text? {
+// Says what the survivors agreed on in each try, and how the job ended.
+pub fn summary(simulation: Simulation, ending: Ending) -> Text {
   job = simulation.job
-  survivors = job.survivors()
-  decisions = job.returned[try survivors.first()]
-  if survivors.any(
-    rank => not job.nodes[rank].has_stopped() or job.returned[rank].size != decisions.size
-  ) {
-    panic("a survivor is stuck in a vote")
-  }
-
+  decisions = agreed_decisions(job)
   var output = ""
-  for index, decision in decisions {
-    cost = simulation.costs[decision.round]
-    output.add("{job.policy.name(decision.attempt)}: {Verdict.of(decisions, index).describe()}\n")
-    output.add("  failed checks: {flags(decision.failed)}\n")
-    output.add("  casualties:    {ranges(decision.casualties)}\n")
-    output.add("  message depth: {cost.depth}, done at tick {cost.end}\n")
-  }
-
-  output.add("{survivors.size} of {job.nodes.size} survived and agreed, ")
-  output.add("with {job.sent_count.with_noun("message", "messages")}\n")
-  last = decisions[decisions.size - 1]
-  unlisted = without(job.crashed, last.casualties)
-  if not unlisted.is_empty() {
-    output.add("crashed after voting in the last step, and not listed: {ranges(unlisted)}\n")
-  }
-
-  if job.policy.retries is not none { output.add("{totals(simulation, decisions)}\n") }
-  if job.has_given_up() {
-    output.add("gave up on step {last.attempt.step}: {flags(last.failed)}\n")
-  }
-
-  if job.resume_step() is some(step) { output.add("out of time: resume at step {step}\n") }
+  for index in 0..decisions.size { output.add(try_lines(simulation, decisions, index)) }
+  output.add(survivor_lines(job, decisions[decisions.size - 1]))
+  if job.policy.retries is not none { output.add(totals_line(simulation, decisions)) }
+  output.add(ending_line(ending))
   output
 }
 
+// Returns the results that all the survivors have. There has to be a survivor.
+fn agreed_decisions(job: Cluster) -> [Frozen<Decision>] {
+  survivors = job.survivors()
+  decisions = job.returned[survivors[0]]
+  for rank in survivors {
+    is_stuck = not job.nodes[rank].has_stopped() or job.returned[rank].size != decisions.size
+    if is_stuck { panic("a survivor is stuck in a vote") }
+  }
+
+  decisions
+}
+
+fn try_lines(simulation: Simulation, decisions: [Frozen<Decision>], index: Size) -> Text {
+  decision = decisions[index]
+  cost = simulation.costs[decision.round]
+  """
+    {simulation.job.policy.name(decision.attempt)}: {Verdict.of(decisions, index).describe()}
+      failed checks: {flags(decision.failed)}
+      casualties:    {ranges(decision.casualties)}
+      message depth: {cost.depth}, done at tick {cost.end}
+
+    """
+}
+
+// Counts the survivors, and names any of the dead that the `last` decision doesn't list.
+fn survivor_lines(job: Cluster, last: Decision) -> Text {
+  messages = job.sent_count.with_noun("message", "messages")
+  count = "{job.survivors().size} of {job.nodes.size} survived and agreed, with {messages}\n"
+  var unlisted = job.crashed
+  unlisted.remove_all(last.casualties)
+  if unlisted.is_empty() { return count }
+  "{count}crashed after voting in the last step, and not listed: {ranges(unlisted)}\n"
+}
+
 // A try lasts from the end of the one before to its own, and that time is lost if it's discarded.
-fn totals(simulation: Simulation, decisions: [Frozen<Decision>]) -> Text {
+fn totals_line(simulation: Simulation, decisions: [Frozen<Decision>]) -> Text {
   var kept = 0, ticks_lost: Tick = 0, elapsed: Tick = 0
   for index, decision in decisions {
     end = simulation.costs[decision.round].end
@@ -52,12 +63,15 @@ fn totals(simulation: Simulation, decisions: [Frozen<Decision>]) -> Text {
   }
 
   steps = simulation.plan.steps
-  "steps kept: {kept} of {steps}, tries: {decisions.size}, ticks lost: {ticks_lost} of {elapsed}"
+  "steps kept: {kept} of {steps}, tries: {decisions.size}, ticks lost: {ticks_lost} of {elapsed}\n"
 }
 
-fn without(take ranks: BitSet, others: BitSet) -> BitSet {
-  ranks.remove_all(others)
-  ranks
+fn ending_line(ending: Ending) -> Text {
+  match ending {
+    :finished => ""
+    :gave_up(step, failed) => "gave up on step {step}: {flags(failed)}\n"
+    :out_of_time(resume_step) => "out of time: resume at step {resume_step}\n"
+  }
 }
 
 fn listing(items: [Text]) -> Text {

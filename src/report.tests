@@ -98,20 +98,18 @@ fn Run.steps_done(self) -> Size {
 }
 
 // Takes the last line off `lines`, if the job stopped short.
-fn Run.expect_true_ending(self, edit lines: List<Str>) {
+fn Run.expect_true_ending(self, ending: Ending, edit lines: List<Str>) {
   plan = @simulation.plan
   last = @decisions.size
   next_step = @steps_done() + 1
-  move = @move_after(last)
-  expect @simulation.job.has_given_up() == (move is :give_up(_))
-  expect (@simulation.job.resume_step() is not none) == (move is :run_out_of_time(_))
-  match move {
-    :finish => expect @steps_done() == plan.steps
+  match @move_after(last) {
+    :finish => expect ending is :finished and @steps_done() == plan.steps
     :give_up(_) => {
-      expect next_step <= plan.steps
+      expect ending is :gave_up(_, _) and next_step <= plan.steps
       expect lines.pop() == "gave up on step {next_step}: {@checks(last).join(" ")}"
     }
     :run_out_of_time(_) => {
+      expect ending is :out_of_time(_)
       expect plan.time_limit is some(limit) and @end(last) >= limit
       expect next_step <= plan.steps and lines.pop() == "out of time: resume at step {next_step}"
     }
@@ -145,10 +143,10 @@ fn Run.expect_true_head_count(self, lines: [Str]) {
 fn expect_true_summary(plan: Plan) {
   History { simulation, record } = History.of(plan)
   survivors = List.filled_by(plan.size, rank => rank).filter(rank => not record.crashes.has(rank))
-  summary = agreed(simulation)
-  expect (summary is none) == survivors.is_empty()
+  expect (Ending.of(simulation.job) is none) == survivors.is_empty()
 
-  lines = (summary else return).lines()
+  ending = Ending.of(simulation.job) else return
+  lines = summary(simulation, ending).lines()
   decisions = simulation.job.returned[survivors[survivors.size - 1]]
   run = Run { simulation, record, decisions }
   for round in 1..=decisions.size {
@@ -157,7 +155,7 @@ fn expect_true_summary(plan: Plan) {
   }
 
   var closing = copy lines[4 * decisions.size..]
-  run.expect_true_ending(edit closing)
+  run.expect_true_ending(ending, edit closing)
   if plan.retries is not none { expect closing.pop() == run.totals() }
   run.expect_true_head_count(closing)
 }

@@ -1,5 +1,6 @@
 // The seed, the delays, and bad command lines.
 import server/scenarios { CommandResult }
+import ../ending { Ending }
 import ../main { run_tool }
 import ../plan { Plan }
 import ../report
@@ -25,7 +26,8 @@ test "each delay's option, or its default, reaches the network" {
     plan,
     (tick, happening) => trace.add("{story.line(tick, happening, plan.policy())}\n"),
   )
-  stdout = trace + (report.agreed(simulation) else panic("25 survive"))
+  ending = Ending.of(simulation.job) else panic("25 survive")
+  stdout = trace + report.summary(simulation, ending)
   expect run_tool("-n 30 --random-crashes 5 --trace {options}".trim()) == CommandResult { stdout }
 }
 
