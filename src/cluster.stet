@@ -3,6 +3,7 @@
 part proofs/flags, proofs/pace, proofs/agreement, proofs/tries, proofs/progress
 
 import bitset { BitSet }
+import ./failure_index { FailureIndex, are_failed_by }
 import ./node { Checks, Decision, Message, Node }
 import ./plan { Failure }
 import ./retry { Policy, Try }
@@ -10,14 +11,11 @@ import ./tree { Rank, are_linked, is_lowest, is_under, leads }
 
 pub type MessageId = Size
 
-// Failures by rank and step, so that a vote only goes over its own.
-type FailureIndex = Map<(Rank, Size), List<Failure>>
-
 pub type Cluster {
   pub readonly nodes: List<Node>,
   pub readonly policy: Policy,
   pub readonly failures: List<Failure>,  // The checks that fail, if their processes get to vote.
-  failures_by_vote: FailureIndex,
+  failure_index: FailureIndex,
   pub readonly crashed: BitSet = BitSet.new(),
   pub readonly in_flight: Map<MessageId, Message> = Map(),
   pub readonly sent_count: Size = 0,
@@ -39,7 +37,7 @@ pub type Cluster {
   chosen: ProofOnly<List<Frozen<Decision>>> = proof_only([]),
 }
   claim @returned.size == @nodes.size and @votes_cast.size == @nodes.size
-  claim is_index_of(@failures_by_vote, @failures)
+  claim @failure_index.holds(@failures)
   claim @ballots.size == @nodes.size
     and every rank, count in @votes_cast { @ballots[rank].size == count }
   claim every rank, process in @nodes {
@@ -449,7 +447,7 @@ pub fn Cluster.new(size: Size, policy: Policy, take failures: List<Failure>) -> 
   Cluster {
     nodes: List.filled_by(size, rank => Node(rank, size, policy)),
     policy,
-    failures_by_vote: failures.group_by(failure => (failure.rank, failure.step)),
+    failure_index: FailureIndex(failures),
     failures,
     votes_cast: List.filled(size, Size(0)),
     ballots: proof_only(range_list(0, size).map(_ => List<Try>())),
@@ -474,7 +472,7 @@ pub fn Cluster.vote(edit self, rank: Rank) -> List<MessageId> {
   claim @ballots == (old @ballots).with_item_at(rank, old @ballots[rank] + [old @nodes[rank].next])
   claim @has_only_moved(old self, rank, result)
 
-  failed = failed_checks(@failures_by_vote, rank, @nodes[rank].next)
+  failed = @failure_index.failed_checks(rank, @nodes[rank].next)
   spec earlier = @nodes
   spec earlier_ballots = @ballots
   @nodes[rank].vote(failed)
@@ -491,46 +489,6 @@ pub fn Cluster.vote(edit self, rank: Rank) -> List<MessageId> {
     @crashed,
   )
   @act(rank)
-}
-
-// These are just the checks that the process fails in the try.
-spec fn are_failed_by(checks: Checks, failures: [Failure], rank: Int, attempt: Try) -> Bool {
-  (every check in checks {
-    any failure in failures {
-      failure.rank == rank and failure.is_in(attempt) and failure.check == check
-    }
-  })
-    and every failure in failures {
-      if failure.rank == rank and failure.is_in(attempt) { checks.has(failure.check) }
-    }
-}
-
-// It has each of the failures under its rank and step, and no others.
-spec fn is_index_of(index: FailureIndex, failures: [Failure]) -> Bool {
-  opaque
-
-  (every failure in failures {
-    index.get((failure.rank, failure.step)) is some(group) and group.has(failure)
-  })
-    and every _, group in index {
-      every failure in group { failures.has(failure) }
-    }
-}
-
-fn failed_checks(index: FailureIndex, rank: Rank, attempt: Try) -> Checks {
-  claim every failures: List<Failure> {
-    if is_index_of(index, failures) { are_failed_by(result, failures, rank, attempt) }
-  }
-
-  var failed = Set<Text>()
-  own = index.get((rank, attempt.step)) else return failed
-  for done, failure in own {
-    invariant are_failed_by(failed, own[..done], rank, attempt)
-
-    if failure.rank == rank and failure.is_in(attempt) { failed.add(failure.check) }
-  }
-
-  failed
 }
 
 // A process stops for good, and nobody knows yet.
