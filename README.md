@@ -141,8 +141,8 @@ after the last print, that all of its standard output was written.
 
 Otherwise the proofs stop at what the processes return, their next move, each try's verdict and the
 step to resume at. They don't show that the simulator's own loop ends, that nothing panics, or that
-memory suffices. The claims are in src/cluster.stet, src/verdict.stet, src/ending.stet,
-src/simulator.stet (the clock and the simulator) and src/main.stet (lost output).
+memory suffices. The claims are in src/promises.stet, src/cluster.stet, src/verdict.stet,
+src/ending.stet, src/simulator.stet (the clock and the simulator) and src/main.stet (lost output).
 
 ## What's checked on every run
 A process only votes once in a try, only while it's alive, and never after it has stopped. A crash

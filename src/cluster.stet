@@ -1,5 +1,9 @@
 // All the processes of a job, and the messages between them. Each public method is one thing that
 // can happen. The caller chooses their order, so there are no ticks here.
+//
+// This file has the state, the claims that always hold of it, and the code that runs. What follows
+// from those claims is in promises.stet, and why they hold is in proofs/.
+part promises, terms
 part proofs/flags, proofs/pace, proofs/agreement, proofs/tries, proofs/progress
 
 import bitset { BitSet }
@@ -114,328 +118,6 @@ pub type Cluster {
       not process.latest.was_time_up and every rank: Int { not process.latest.casualties.has(rank) }
     }
   }
-
-// Only the dead are listed, and everyone else voted in the try. Only checks that failed in a vote
-// are flagged, and every one is flagged unless its process is listed. So a survivor's always is.
-spec fn is_right(
-  decision: Decision,
-  failures: [Failure],
-  ballots: [List<Try>],
-  crashed: BitSet,
-) -> Bool {
-  is_within(decision.casualties, crashed)
-    and (every rank, cast in ballots {
-      decision.round == 0
-        or has_ballot(cast, decision.round, decision.attempt)
-        or decision.casualties.has(rank)
-    })
-    and invents_nothing(decision.failed, failures, ballots, decision.round, decision.attempt)
-    and every failure in failures {
-      if failure.is_in(decision.attempt) and decision.round > 0 and failure.rank < ballots.size {
-        decision.failed.has(failure.check) or decision.casualties.has(failure.rank)
-      }
-    }
-}
-
-// A casualty stays on the list in all later rounds.
-spec fn keeps_casualties(decisions: [Frozen<Decision>]) -> Bool {
-  every later in 0..decisions.size {
-    every earlier in 0..later {
-      is_within(decisions[earlier].casualties, decisions[later].casualties)
-    }
-  }
-}
-
-pub spec fn was_listed_before(decisions: [Frozen<Decision>], index: Int, rank: Int) -> Bool {
-  0 < index <= decisions.size and decisions[index - 1].casualties.has(rank)
-}
-
-// The try had no failed check and no new casualty.
-pub spec fn is_kept(decisions: [Frozen<Decision>], index: Int) -> Bool {
-  0 <= index < decisions.size and decisions[index].failed.is_empty() and every rank: Int {
-    if decisions[index].casualties.has(rank) { was_listed_before(decisions, index, rank) }
-  }
-}
-
-// `attempt` is the try that's called for after the first `count` of these results.
-spec fn comes_next(
-  attempt: Try,
-  decisions: [Frozen<Decision>],
-  count: Int,
-  policy: Policy,
-) -> Bool {
-  opaque
-
-  if count == 0 { return attempt == Try {} }
-  if not 0 < count <= decisions.size { return false }
-  last = decisions[count - 1]
-  policy.follows(attempt, last.attempt, not last.failed.is_empty(), is_kept(decisions, count - 1))
-}
-
-spec fn are_in_order(decisions: [Frozen<Decision>], policy: Policy) -> Bool {
-  every index, decision in decisions {
-    comes_next(decision.attempt, decisions, index, policy) and policy.allows(decision.attempt)
-  }
-}
-
-// It only says that time is up if it is, and then any decision on the round under way says so.
-spec fn is_timely(decision: Decision, is_time_up: Bool, under_way: Int) -> Bool {
-  if not is_time_up { return not decision.was_time_up }
-  decision.round < under_way or (decision.round == under_way and decision.was_time_up)
-}
-
-spec fn ends_when_time_is_up(decisions: [Frozen<Decision>]) -> Bool {
-  every index, decision in decisions { not decision.was_time_up or index == decisions.size - 1 }
-}
-
-// Time is up, and the last result that the process returned says so.
-pub spec fn Cluster.has_heard_time_is_up(self, rank: Int) -> Bool {
-  @is_time_up
-    and 0 <= rank < @returned.size
-    and @returned[rank].last() is some(decision)
-    and decision.was_time_up
-}
-
-spec fn is_within(ranks: BitSet, others: BitSet) -> Bool {
-  every rank: Int {
-    if ranks.has(rank) { others.has(rank) }
-  }
-}
-
-spec fn has_ballot(cast: [Try], round: Int, attempt: Try) -> Bool {
-  1 <= round <= cast.size and cast[round - 1] == attempt
-}
-
-// The process voted in the decision's round, and took it for the same step and try.
-pub spec fn Cluster.has_voted_in(self, rank: Int, decision: Decision) -> Bool {
-  0 <= rank < @nodes.size
-    and @votes_cast[rank] >= decision.round
-    and has_ballot(@ballots[rank], decision.round, decision.attempt)
-}
-
-// Each of the checks was failed in the try by a process that lived to vote in it.
-spec fn invents_nothing(
-  failed: Checks,
-  failures: [Failure],
-  ballots: [List<Try>],
-  round: Int,
-  attempt: Try,
-) -> Bool {
-  every check in failed {
-    any failure in failures {
-      failure.is_in(attempt)
-        and failure.check == check
-        and failure.rank < ballots.size
-        and has_ballot(ballots[failure.rank], round, attempt)
-    }
-  }
-}
-
-spec fn only_grew(earlier: [List<Frozen<Decision>>], now: [List<Frozen<Decision>>]) -> Bool {
-  earlier.size == now.size and every rank, decisions in earlier {
-    decisions.size <= now[rank].size
-      and every index, decision in decisions { identical(decision, now[rank][index]) }
-  }
-}
-
-// No process is sitting on a message, and none that one survivor needs from another has been lost.
-pub spec fn Cluster.is_on_track(self) -> Bool {
-  (every process in @nodes { process.is_settled() })
-    and all_keep_their_word(@nodes, @in_flight, @crashed)
-}
-
-// Each survivor has cast any vote that it owes, knows of every crash, and has got every message
-// that another survivor sent it.
-pub spec fn Cluster.has_nothing_due(self) -> Bool {
-  (every rank, process in @nodes {
-    if not @crashed.has(rank) {
-      (process.has_voted or process.has_stopped()) and is_within(@crashed, process.dead)
-    }
-  })
-    and every _, message in @in_flight {
-      @crashed.has(message.sender) or @crashed.has(message.recipient)
-    }
-}
-
-// A job never gets stuck: by the time that nothing is due, every survivor has finished the last
-// step, given up or run out of time.
-pub proof fn survivors_return(job: Cluster, rank: Rank) {
-  require job.is_on_track() and job.has_nothing_due() and job.is_alive(rank)
-  claim job.nodes[rank].has_stopped()
-
-  none_is_stuck(job, rank)
-}
-
-// Since `before`, only `rank` has changed. It has forgotten no death, nor its vote unless it has
-// returned from that round. All that's newly in flight is in `sent`.
-pub spec fn Cluster.has_only_moved(self, before: Cluster, rank: Rank, sent: [MessageId]) -> Bool {
-  rank < before.nodes.size
-    and @nodes.size == before.nodes.size
-    and identical(@nodes, before.nodes.with_item_at(rank, @nodes[rank]))
-    and is_within(before.nodes[rank].dead, @nodes[rank].dead)
-    and (@nodes[rank].latest.round > before.nodes[rank].latest.round
-      or (@nodes[rank].latest.round == before.nodes[rank].latest.round
-        and @nodes[rank].next == before.nodes[rank].next
-        and @nodes[rank].has_voted >= before.nodes[rank].has_voted))
-    and every id, _ in @in_flight { before.in_flight.has(id) or sent.has(id) }
-}
-
-// Any two survivors that have returned from a round returned the same flags and casualties.
-pub proof fn survivors_agree(job: Cluster, a: Rank, b: Rank, index: Size) {
-  require job.is_alive(a) and index < job.returned[a].size
-  require job.is_alive(b) and index < job.returned[b].size
-  claim identical(job.returned[a][index], job.returned[b][index])
-}
-
-// Two survivors that have stopped made the same tries, and so stopped at the same point.
-pub proof fn survivors_stop_together(job: Cluster, a: Rank, b: Rank) {
-  require job.is_alive(a) and job.nodes[a].has_stopped()
-  require job.is_alive(b) and job.nodes[b].has_stopped()
-  claim job.returned[a].size == job.returned[b].size and job.nodes[a].next == job.nodes[b].next
-
-  same_results_same_tries(job.returned[a], job.chosen, job.policy)
-  same_results_same_tries(job.returned[b], job.chosen, job.policy)
-}
-
-// With retries, a process is never in a step until it has kept all those before, or after it has
-// kept that one. So one that's past the last step has kept them all.
-pub proof fn no_step_is_skipped_or_repeated(job: Cluster, rank: Rank) {
-  require rank < job.nodes.size and job.policy.retries is not none
-  claim has_kept_just_those_before(
-    job.nodes[rank].next.step,
-    job.returned[rank],
-    job.returned[rank].size,
-  )
-
-  steps_are_kept_in_order(
-    job.nodes[rank].next,
-    job.returned[rank],
-    job.returned[rank].size,
-    job.policy,
-  )
-}
-
-// Of the first `count` tries, some try of each earlier step was kept, and none of any other step.
-pub spec fn has_kept_just_those_before(
-  step: Int,
-  decisions: [Frozen<Decision>],
-  count: Int,
-) -> Bool {
-  (every earlier in 1..step {
-    any index in 0..count {
-      is_kept(decisions, index) and decisions[index].attempt.step == earlier
-    }
-  })
-    and every index in 0..count {
-      if is_kept(decisions, index) { decisions[index].attempt.step < step }
-    }
-}
-
-// Tries count from 1 within their step. A process gives up just when its step has had more tries
-// with a failed check than it has retries, and only stops otherwise after the last step, or for
-// time.
-pub proof fn only_failed_checks_use_retries(job: Cluster, rank: Rank, retries: Size) {
-  require rank < job.nodes.size and job.policy.retries == retries
-
-  spec next = job.nodes[rank].next
-  spec failed = failed_tries_of(next.step, job.returned[rank])
-  claim next.number == tries_of(next.step, job.returned[rank]) + 1
-  claim job.policy.gives_up_before(next) == (failed > retries)
-  claim job.nodes[rank].has_stopped()
-    == (failed > retries or next.step > job.policy.steps or job.has_heard_time_is_up(rank))
-
-  tries_are_counted(next, job.returned[rank], job.returned[rank].size, job.policy)
-}
-
-pub spec fn tries_of(step: Int, decisions: [Frozen<Decision>]) -> Int {
-  decisions.count(decision => decision.attempt.step == step)
-}
-
-pub spec fn failed_tries_of(step: Int, decisions: [Frozen<Decision>]) -> Int {
-  decisions.count(decision => decision.attempt.step == step and not decision.failed.is_empty())
-}
-
-// Without retries, a process tries each step once, and stops after the last, or for time.
-pub proof fn each_step_has_one_try(job: Cluster, rank: Rank) {
-  require rank < job.nodes.size and job.policy.retries is none
-  claim every index, decision in job.returned[rank] {
-    decision.attempt.step == index + 1 and decision.attempt.number == 1
-  }
-
-  claim job.nodes[rank].next.step == job.returned[rank].size + 1
-  claim job.nodes[rank].has_stopped()
-    == (job.returned[rank].size == job.policy.steps or job.has_heard_time_is_up(rank))
-
-  rounds_are_steps(job.nodes[rank].next, job.returned[rank], job.returned[rank].size, job.policy)
-}
-
-// A process only stops between tries, after at least one. It has returned from all that it voted
-// in.
-pub proof fn no_try_is_cut_short(job: Cluster, rank: Rank) {
-  require rank < job.nodes.size and job.nodes[rank].has_stopped() and job.policy.steps > 0
-  claim job.returned[rank].size == job.votes_cast[rank] and job.returned[rank].size > 0
-}
-
-// Until time is up, the limit stops nobody.
-pub proof fn none_stops_early(job: Cluster, rank: Rank) {
-  require rank < job.nodes.size and not job.is_time_up
-  claim job.nodes[rank].has_stopped() == not job.policy.allows(job.nodes[rank].next)
-}
-
-// Once time is up, nobody begins a try beyond the one that was under way.
-pub proof fn none_overruns(job: Cluster, rank: Rank) {
-  require rank < job.nodes.size and job.is_time_up
-  claim job.votes_cast[rank] <= job.under_way
-  claim job.nodes[rank].has_stopped() or job.returned[rank].size < job.under_way
-}
-
-// Messages can't go round forever: there's a limit on how many any order of events can send.
-pub proof fn messages_are_bounded(job: Cluster, rounds: Size) {
-  require every decisions in job.returned { decisions.size <= rounds }
-  claim job.sent_count <= job.nodes.size * (2 * job.nodes.size * (rounds + 1))
-
-  prove every rank, process in job.nodes {
-    process.sends_used() <= 2 * job.nodes.size * (rounds + 1)
-  } by {
-    prove job.returned[rank].size <= rounds
-
-    // In each round, a process sends each rank at most one decision and one report.
-    node.sends_are_limited(process, rounds)
-  }
-}
-
-// A check that a survivor fails is in every result for that try.
-pub proof fn survivors_are_heard(job: Cluster, failure: Failure, rank: Rank, index: Size) {
-  require job.failures.has(failure) and job.is_alive(failure.rank)
-  require rank < job.returned.size and index < job.returned[rank].size
-  require failure.is_in(job.returned[rank][index].attempt)
-  claim job.returned[rank][index].failed.has(failure.check)
-}
-
-// Each process either voted in a try or is on that try's list.
-pub proof fn voted_or_listed(job: Cluster, rank: Rank, index: Size, other: Rank) {
-  require rank < job.returned.size and index < job.returned[rank].size and other < job.nodes.size
-  claim job.has_voted_in(other, job.returned[rank][index])
-    or job.returned[rank][index].casualties.has(other)
-}
-
-// A check is only flagged if a process that failed it in that try got to vote.
-pub proof fn flags_were_voted(job: Cluster, rank: Rank, index: Size, check: Text) {
-  require rank < job.returned.size and index < job.returned[rank].size
-  require job.returned[rank][index].failed.has(check)
-  claim any failure in job.failures {
-    failure.check == check
-      and failure.is_in(job.returned[rank][index].attempt)
-      and job.has_voted_in(failure.rank, job.returned[rank][index])
-  }
-}
-
-// If a process has returned a decision that a survivor still lacks, it still holds that decision.
-pub proof fn decisions_are_kept(job: Cluster, holder: Rank, asker: Rank, index: Size) {
-  require holder < job.returned.size and job.is_alive(asker)
-  require job.returned[asker].size <= index < job.returned[holder].size
-  claim identical(job.nodes[holder].latest, job.returned[holder][index])
-}
 
 pub fn Cluster.new(size: Size, policy: Policy, take failures: List<Failure>) -> Cluster {
   claim result.nodes.size == size and result.policy == policy
