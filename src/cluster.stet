@@ -4,7 +4,7 @@
 // This file has the state, the claims that always hold of it, and the code that runs. What follows
 // from those claims is in promises.stet, and why they hold is in proofs/.
 part promises, terms
-part proofs/flags, proofs/pace, proofs/agreement, proofs/tries, proofs/progress
+part proofs/flags, proofs/pace, proofs/agreement, proofs/tries, proofs/progress, proofs/events
 
 import bitset { BitSet }
 import ./failure_index { FailureIndex, are_failed_by }
@@ -209,43 +209,12 @@ pub fn Cluster.deliver(edit self, id: MessageId) -> List<MessageId> {
     and @has_only_moved(old self, message.recipient, result)
   claim not @in_flight.has(id) or result.has(id)
 
-  spec earlier_nodes = @nodes
-  spec earlier_flight = @in_flight
   message = @in_flight.swap_remove(id) else panic("message {id} isn't in flight")
   rank = message.recipient
   if not @is_alive(rank) { return [] }
-
-  // A survivor voted in any round that's been decided, so it never skips one.
-  prove message.latest.round <= @votes_cast[rank]
-  prove node_is_truthful(@nodes[rank], @failures, @ballots, @crashed)
-  prove message_is_truthful(message, @failures, @ballots, @crashed)
-  spec earlier_returned = @returned[rank]
-  proof same_results_same_tries(earlier_returned, @chosen, @policy)
   @nodes[rank].receive(message)
   record_return(edit @returned[rank], @nodes[rank].latest)
-  prove starts(@returned[rank], @chosen)
-  prove keeps_casualties(@returned[rank])
-  prove if @nodes[rank].latest.round > earlier_nodes[rank].latest.round {
-    are_in_order(@returned[rank], @policy)
-      and comes_next(@nodes[rank].next, @returned[rank], @returned[rank].size, @policy)
-  } by {
-    returning_keeps_order(earlier_nodes[rank], @nodes[rank], earlier_returned, @returned[rank])
-  }
-
-  // So a report that it counts is for the try that it's in.
-  proof same_results_same_tries(@returned[rank], @chosen, @policy)
-  prove if would_accept(earlier_nodes, message)
-      and message.latest.round == @nodes[rank].latest.round {
-    message.next == @nodes[rank].next
-  }
-
-  prove node_is_truthful(@nodes[rank], @failures, @ballots, @crashed)
-  proof receiving_keeps_holds(earlier_nodes, @nodes, earlier_flight, @in_flight, @crashed, id)
-  prove message_keeps_pace(message, earlier_nodes, @crashed)
-  prove message.sender < @nodes.size and message.latest.round <= @nodes[message.sender].latest.round
-  proof receiving_keeps_words(
-    earlier_nodes, @nodes, earlier_flight, @in_flight, @crashed, id, message,
-  )
+  proof receiving_keeps_claims(old self, id, message, @nodes, @returned[rank], @in_flight)
   @act(rank)
 }
 
@@ -260,6 +229,7 @@ pub fn Cluster.lose(edit self, id: MessageId) {
   @in_flight.swap_remove(id)
 }
 
+// Lets a process respond to the input that it has just had, and sends its messages.
 fn Cluster.act(edit self, rank: Rank) -> List<MessageId> {
   proved require @is_alive(rank)
   claim @nodes[rank].is_settled() and @has_only_moved(old self, rank, result)
@@ -267,39 +237,21 @@ fn Cluster.act(edit self, rank: Rank) -> List<MessageId> {
     all_keep_their_word(@nodes, @in_flight, @crashed)
   }
 
-  spec earlier_round = @nodes[rank].latest.round
-  spec earlier = @nodes
-  proof none_outruns_a_ready_root(@nodes, @in_flight, @crashed, rank)
-  spec earlier_returned = @returned[rank]
-  proof same_results_same_tries(earlier_returned, @chosen, @policy)
   outgoing = @nodes[rank].act(@is_time_up)
   record_return(edit @returned[rank], @nodes[rank].latest)
-  proof same_results_same_tries(earlier_returned, @returned[rank], @policy)
-  prove if @nodes[rank].latest.round > earlier_round {
-    are_in_order(@returned[rank], @policy)
-      and comes_next(@nodes[rank].next, @returned[rank], @returned[rank].size, @policy)
-  } by {
-    returning_keeps_order(earlier[rank], @nodes[rank], earlier_returned, @returned[rank])
-  }
+  spec has_decided = @nodes[rank].latest.round > old @nodes[rank].latest.round
+  @chosen = proof_only(if has_decided { @returned[rank] } else { @chosen })
+  proof acting_keeps_claims(old self, rank, @nodes, @returned[rank])
 
-  prove keeps_casualties(@returned[rank])
-  proof acting_keeps_holds(earlier, @nodes, @in_flight, @crashed, rank)
-  @chosen =
-    proof_only(if @nodes[rank].latest.round > earlier_round { @returned[rank] } else { @chosen })
   var sent = List<MessageId>()
-  spec earlier_flight = @in_flight
   for index, message in outgoing {
-    invariant every id, other in earlier_flight { identical(@in_flight.get(id), some(other)) }
-    invariant every id, _ in @in_flight { earlier_flight.has(id) or sent.has(id) }
     invariant sent.size == index and @sent_count == old @sent_count + index
-    invariant every at in 0..index { identical(@in_flight.get(sent[at]), some(outgoing[at])) }
+    invariant have_set_off(outgoing, sent, old @in_flight, @in_flight)
 
     sent.push(@send(message))
   }
 
-  proof acting_keeps_words(
-    earlier, @nodes, earlier_flight, @in_flight, @crashed, rank, outgoing, sent,
-  )
+  proof acting_keeps_words(old self, @nodes, @in_flight, rank, outgoing, sent)
   sent
 }
 
@@ -322,6 +274,7 @@ fn Cluster.send(edit self, message: Message) -> MessageId {
   id
 }
 
+// Adds `latest` to a process's results, if it has only just returned it.
 fn record_return(edit decisions: List<Frozen<Decision>>, latest: Frozen<Decision>) {
   if latest.round > decisions.size { decisions.push(latest) }
 }

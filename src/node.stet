@@ -175,16 +175,41 @@ pub spec fn Node.has_only_sent_since(self, before: Node) -> Bool {
     and identical(@heard, before.heard)
 }
 
-// Since `before`, it has at most adopted the message's decision, and counted its report.
+// Since `before`, it has ignored the message, or else has taken in its deaths, any later decision,
+// and any report on the round that it's now in.
 pub spec fn Node.has_received_since(self, before: Node, message: Message) -> Bool {
-  round = @latest.round
-  is_adopted = not before.dead.has(message.sender) and message.latest.round > before.latest.round
-  remembers_deaths = every rank: Int { not before.dead.has(rank) or @dead.has(rank) }
-  remembers_deaths
-    and round == (if is_adopted { message.latest.round } else { before.latest.round })
-    and every child in @heard {
-      (before.heard.has(child) and round == before.latest.round)
-        or (child == message.sender and message.votes is not none and round == message.latest.round)
+  is_heeded = not before.dead.has(message.sender)
+  is_adopted = is_heeded and message.latest.round > before.latest.round
+  is_current = is_heeded and message.latest.round >= before.latest.round
+  is_counted = is_current and message.votes is not none
+  @rank == before.rank
+    and @policy == before.policy
+    and (every rank: Int {
+      @dead.has(rank) == (before.dead.has(rank) or (is_heeded and message.dead.has(rank)))
+    })
+    and (every child: Rank {
+      @heard.has(child)
+        == ((not is_adopted and before.heard.has(child))
+          or (is_counted and child == message.sender))
+    })
+    and (every other in @informed {
+      (not is_adopted and before.informed.has(other)) or (is_current and other == message.sender)
+    })
+    and (every check: Text {
+      @failed.has(check)
+        == ((not is_adopted and before.failed.has(check))
+          or (is_current and message.votes is some(votes) and votes.has(check)))
+    })
+    and if is_adopted {
+      identical(@latest, message.latest)
+        and @has_counted_since(before)
+        and not @has_voted
+        and @reported_to is none
+    } else {
+      identical(@latest, before.latest)
+        and @next == before.next
+        and @has_voted == before.has_voted
+        and @reported_to == before.reported_to
     }
 }
 
@@ -225,11 +250,6 @@ pub fn Node.ignores(self, message: Message) -> Bool { @dead.has(message.sender) 
 
 pub fn Node.receive(edit self, message: Message) {
   claim @has_received_since(old self, message)
-  claim if @latest.round > old @latest.round {
-    @has_counted_since(old self)
-  } else {
-    @next == old @next
-  }
 
   if @ignores(message) { return }
 

@@ -124,33 +124,42 @@ proof fn receiving_keeps_words(
   prove is_still_coming(earlier, now, earlier_flight, in_flight, crashed)
 }
 
+// The first of the `outgoing` messages have been added to those in flight, under these `ids`.
+spec fn have_set_off(
+  outgoing: [Message],
+  ids: [MessageId],
+  earlier: Map<MessageId, Message>,
+  now: Map<MessageId, Message>,
+) -> Bool {
+  ids.size <= outgoing.size
+    and (every at, id in ids { identical(now.get(id), some(outgoing[at])) })
+    and (every id, other in earlier { identical(now.get(id), some(other)) })
+    and every id, _ in now { earlier.has(id) or ids.has(id) }
+}
+
 // What was coming still is, and what the process has just marked as sent is in flight.
 proof fn acting_keeps_words(
-  earlier: [Node],
+  job: Cluster,
   now: [Node],
-  earlier_flight: Map<MessageId, Message>,
   in_flight: Map<MessageId, Message>,
-  crashed: BitSet,
   rank: Size,
   outgoing: [Message],
   ids: [MessageId],
 ) {
-  require every id, kept in earlier_flight { identical(in_flight.get(id), some(kept)) }
-  require rank < earlier.size and now.size == earlier.size
-  require identical(now, earlier.with_item_at(rank, now[rank]))
-    and has_moved_on(earlier[rank], now[rank])
-  require now[rank].has_really_sent(earlier[rank], outgoing) and ids.size == outgoing.size
-  require every index, message in outgoing {
-    identical(in_flight.get(ids[index]), some(message))
-      and message.sender == now[rank].rank
-      and message.latest.round == now[rank].latest.round
+  require rank < job.nodes.size and now.size == job.nodes.size
+  require identical(now, job.nodes.with_item_at(rank, now[rank]))
+    and has_moved_on(job.nodes[rank], now[rank])
+  require now[rank].has_really_sent(job.nodes[rank], outgoing)
+  require ids.size == outgoing.size and have_set_off(outgoing, ids, job.in_flight, in_flight)
+  require every message in outgoing {
+    message.sender == now[rank].rank and message.latest.round == now[rank].latest.round
   }
 
-  claim if all_keep_their_word(earlier, earlier_flight, crashed) {
-    all_keep_their_word(now, in_flight, crashed)
+  claim if all_keep_their_word(job.nodes, job.in_flight, job.crashed) {
+    all_keep_their_word(now, in_flight, job.crashed)
   }
 
-  prove is_still_coming(earlier, now, earlier_flight, in_flight, crashed)
+  prove is_still_coming(job.nodes, now, job.in_flight, in_flight, job.crashed)
 }
 
 proof fn neighbor_is_not_behind(job: Cluster, rank: Rank, other: Rank) {

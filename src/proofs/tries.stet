@@ -59,25 +59,35 @@ proof fn only_one_comes_next(
   }
 }
 
-// A process that has just returned from the try that it was in has worked out the right one to
-// follow it.
-proof fn returning_keeps_order(
-  before: Node,
-  after: Node,
+// `now` is what `record_return` makes of `earlier`.
+spec fn is_recorded(
+  latest: Frozen<Decision>,
   earlier: [Frozen<Decision>],
   now: [Frozen<Decision>],
-) {
-  require before.latest.round == earlier.size
-  require every rank: Int {
-    before.latest.casualties.has(rank) == was_listed_before(earlier, earlier.size, rank)
+) -> Bool {
+  if latest.round > earlier.size {
+    identical(now, earlier + [latest])
+  } else {
+    identical(now, earlier)
+  }
+}
+
+// A process is still in its try, or has returned from it and worked out the right one to follow it.
+proof fn returning_keeps_order(job: Cluster, rank: Rank, after: Node, results: [Frozen<Decision>]) {
+  spec before = job.nodes[rank]
+
+  require rank < job.nodes.size and is_recorded(after.latest, job.returned[rank], results)
+  require if after.latest.round > before.latest.round {
+    before.has_voted
+      and after.latest.attempt == before.next
+      and after.policy == before.policy
+      and after.has_counted_since(before)
+  } else {
+    after.next == before.next
   }
 
-  require are_in_order(earlier, before.policy)
-  require comes_next(before.next, earlier, earlier.size, before.policy)
-  require after.policy == before.policy and after.has_counted_since(before)
-  require after.latest.attempt == before.next and before.policy.allows(before.next)
-  require identical(now, earlier + [after.latest])
-  claim are_in_order(now, before.policy) and comes_next(after.next, now, now.size, before.policy)
+  claim are_in_order(results, job.policy)
+  claim comes_next(after.next, results, results.size, job.policy)
 }
 
 proof fn steps_are_kept_in_order(
