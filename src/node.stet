@@ -307,7 +307,6 @@ pub fn Node.act(edit self, is_time_up: Bool) -> List<Message> {
       @informed.add(above)
       outgoing.push(@message_to(above, @failed))
       proof one_send_is_used(old self, self, above)
-      proof sends_stay_used(old self, self)
     }
 
     @inform(above, edit outgoing)

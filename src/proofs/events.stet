@@ -84,6 +84,5 @@ proof fn acting_keeps_claims(job: Cluster, rank: Rank, nodes: [Node], results: [
   same_results_same_tries(job.returned[rank], job.chosen, job.policy)
   same_results_same_tries(job.returned[rank], results, job.policy)
   returning_keeps_order(job, rank, after, results)
-  prove keeps_casualties(results)
   acting_keeps_holds(job.nodes, nodes, job.in_flight, job.crashed, rank)
 }
