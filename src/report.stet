@@ -11,8 +11,7 @@ import ./verdict { Verdict }
 pub fn summary(simulation: Simulation, ending: Ending) -> Text {
   job = simulation.job
   decisions = agreed_decisions(job)
-  var output = ""
-  for index in 0..decisions.size { output.add(try_lines(simulation, decisions, index)) }
+  var output = try_lines(simulation, decisions)
   output.add(survivor_lines(job, decisions[decisions.size - 1]))
   if job.policy.retries is not none { output.add(totals_line(simulation, decisions)) }
   output.add(ending_line(ending))
@@ -31,16 +30,18 @@ fn agreed_decisions(job: Cluster) -> [Frozen<Decision>] {
   decisions
 }
 
-fn try_lines(simulation: Simulation, decisions: [Frozen<Decision>], index: Size) -> Text {
-  decision = decisions[index]
-  cost = simulation.costs[decision.round]
-  """
-    {simulation.job.policy.name(decision.attempt)}: {Verdict.of(decisions, index).describe()}
-      failed checks: {flags(decision.failed)}
-      casualties:    {ranges(decision.casualties)}
-      message depth: {cost.depth}, done at tick {cost.end}
+fn try_lines(simulation: Simulation, decisions: [Frozen<Decision>]) -> Text {
+  var output = ""
+  for index, decision in decisions {
+    name = simulation.job.policy.name(decision.attempt)
+    cost = simulation.costs[decision.round]
+    output.add("{name}: {Verdict.of(decisions, index).describe()}\n")
+    output.add("  failed checks: {flags(decision.failed)}\n")
+    output.add("  casualties:    {ranges(decision.casualties)}\n")
+    output.add("  message depth: {cost.depth}, done at tick {cost.end}\n")
+  }
 
-    """
+  output
 }
 
 // Counts the survivors, and names any of the dead that the `last` decision doesn't list.
