@@ -28,25 +28,27 @@ A try is one whole vote on a step.
   casualty of the next try. After the last try it's mentioned on a line of its own, which says "in
   the last step" even if the survivors gave up or ran out of time.
 - A listed casualty's failed check may or may not be flagged, depending on how far its vote got.
-- A process that dies may have returned another result than the survivors, and gone on to another
-  try. The trace names each try as the process that votes, returns or sent the message counts it.
+- Each process works out its next try from its own results. One that dies may have returned another
+  result than the survivors, and gone on to another try. The trace names each try as the process
+  that votes, returns or sent the message counts it.
 - A process keeps only its latest decision. Every message carries that decision and the deaths that
   its sender knows of, so news may outrun a crash notice, and a replacement root never has to ask.
   It decides nothing until each of its children has spoken.
 - A process that has finished, given up or run out of time still answers messages and notices.
-- The root reads the clock as it decides a try, and its decision says whether time was up. A process
-  that only hears "not yet" after the limit still joins the next try. A replacement root adopts a
-  decision's reading with it, and only reads the clock anew if the decision was lost.
+- A try is under way from when any process begins it, even one that then dies. The root reads the
+  clock as it decides the one before, and its decision says whether time was up. A process that only
+  hears "not yet" after the limit still joins the next try. A replacement root adopts a decision's
+  reading with it, and only reads the clock anew if the decision was lost.
 - A message between living processes always arrives, though perhaps out of order. One that's in
   flight when its sender dies is lost half of the time.
 - A try's message depth and last tick cover every process that returned from it, even one that then
   died. The depth counts only the try's reports and its decision, and only those that a process took
   in before it returned.
+- A try lasts from the end of the one before to its own "done at" tick, and "ticks lost" adds up the
+  discarded ones.
 - Each random crash falls within about the time that a vote takes from when any process first begins
   its step, even past the time limit. It never picks a rank that `--crash` names.
 - A rank that `--crash` names twice dies at the earlier tick.
-- Jobs have no size limit. `-n`, `--steps` and `--retries` take any 32-bit number, and so do the
-  ticks of `--crash`, though a run may go on for longer.
+- A run may go on past tick 4,294,967,295, though no option can name a later one.
 - A check's name has ASCII letters, digits or `_`. It can't be `none`, which means that none failed.
-- `--fail` names tries from 1 to 4,294,967,295, and only with `--retries`, even for try 1. Naming a
-  try that never happens is harmless.
+- `--fail` needs `--retries` to name a try, even try 1. Naming one that never happens is harmless.
