@@ -107,7 +107,8 @@ it's alive and hasn't stopped, and a crash notice names only the dead.
 ## What's only tested
 - Generated runs of up to 100 processes end without a panic. Their summaries, traces and message
   depths are compared with what happened, and until time is up they match a run with no limit.
-- The network's delays, lost messages and crashes are those that the options ask for.
+- The network's delays and crashes follow the options, and it loses half of the messages that are in
+  flight when their sender dies.
 - Examples cover reading the options, which tries a `--fail` names, the wording of the output, and
   the exit codes other than 102.
 - Scripts time pairs of jobs of up to 40,000 processes. A long job whose crashes or failed checks
